@@ -1,0 +1,101 @@
+// A program, and the bytes that it's stored as. Those are "FTCH", and then for each routine:
+//
+//   4 bytes        the size of its name, little-endian
+//   the name       ASCII letters, digits and underscores
+//   4 bytes        how many instructions it has
+//   8 bytes each   the opcode, registers a, b and c, and a 32-bit number
+//
+// Instructions are numbered from 0 through the whole program, which starts at the first.
+import cursor
+import ./instructions { Instruction }
+
+const magic = "FTCH"
+
+pub fn is_name(word: [u8]) -> Bool {
+  first = word.first() else return false
+  not first.is_digit() and word.all(byte => byte.is_letter() or byte.is_digit() or byte == '_')
+}
+
+// A routine only gives a name to a run of instructions, for the report.
+pub data Routine { name: Text, code: List<Instruction> = [] }
+
+pub data Program { routines: List<Routine> }
+
+pub fn Program.code(self) -> List<Instruction> { @routines.flat_map(routine => routine.code) }
+
+// Names each instruction by its place in its routine, such as "sum+3".
+pub fn Program.places(self) -> List<Text> {
+  @routines.flat_map(routine => {
+    List.filled_by(routine.code.size, offset => "{routine.name}+{offset}")
+  })
+}
+
+pub fn Program.encode(self) -> List<u8> {
+  var bytes = copy magic.bytes
+  for routine in @routines {
+    bytes.put_le32(u32(routine.name.size))
+    bytes.extend(routine.name)
+    bytes.put_le32(u32(routine.code.size))
+    for instruction in routine.code { bytes.extend(instruction.encode()) }
+  }
+
+  bytes
+}
+
+// The numbers are offsets in the file.
+pub type Damaged = not_a_program | truncated | bad_name(Int) | bad_instruction(Int)
+
+pub Damaged is Shown {
+  fn text(self) -> LogLine {
+    match self {
+      :not_a_program => "it isn't a byte program, since it doesn't begin with FTCH"
+      :truncated => "it ends in the middle of a routine"
+      :bad_name(offset) => "the routine at byte {offset} has an invalid name"
+      :bad_instruction(offset) => "the instruction at byte {offset} has no such opcode or register"
+    }
+  }
+}
+
+pub fn decode(bytes: [u8]) -> Program fails Damaged {
+  if not bytes.starts_with(magic) { fail :not_a_program }
+  var reader = cursor.new(bytes), routines = List<Routine>()
+  {
+    _ = reader.bytes(magic.size)
+    while not reader.is_at_end() { routines.push(read_routine(edit reader)) }
+  } catch cursor.Error(_) {
+    fail :truncated
+  }
+
+  Program { routines }
+}
+
+fn read_routine(edit reader: cursor.Cursor) -> Routine {
+  start = reader.position()
+  name_size = reader.le32()
+  name = reader.bytes(name_size).utf8() else fail Damaged.bad_name(start)
+  if not is_name(name) { fail Damaged.bad_name(start) }
+
+  var code = List<Instruction>()
+  count = reader.le32()
+  for _ in 0..count {
+    offset = reader.position()
+    encoded = reader.bytes(instructions.encoded_size)
+    code.push(instructions.decode(encoded) else fail Damaged.bad_instruction(offset))
+  }
+
+  Routine { name, code }
+}
+
+// Returns source for the program, with each instruction's number and place in a comment.
+pub fn Program.listing(self) -> Text {
+  var listing = "", number = 0
+  for routine in @routines {
+    listing.add("{routine.name}:\n")
+    for offset, instruction in routine.code {
+      listing.add("  {instruction.source().pad_end(31)} ; {number}, {routine.name}+{offset}\n")
+      number += 1
+    }
+  }
+
+  listing
+}

@@ -1,5 +1,5 @@
 // These tests run the real main on a simulated machine.
-import server/scenarios { CommandResult, run_command, start_command, write_file }
+import server/scenarios { CommandResult, read_file_bytes, run_command, start_command, write_file }
 
 fn with_tool(scene: fn()) { scenarios.run(main, autostart: false, scene) }
 
@@ -24,6 +24,27 @@ test "list prints a byte program" with scenarios {
         halt                            ; 1, f+1
 
       """
+  })
+}
+
+test "assemble saves a byte program, and a .asm file can stand for one" with scenarios {
+  with_tool(() => {
+    write_file("tiny.asm", "f: set r1, 7\nhalt\n")
+    expect run_command("assemble tiny.asm -o tiny") == CommandResult {}
+    expect read_file_bytes("tiny") == tiny_program
+    expect run_command("list tiny.asm") == run_command("list tiny")
+  })
+}
+
+test "assemble refuses a mistake, and won't overwrite its source" with scenarios {
+  with_tool(() => {
+    write_file("bad.asm", "f:\njump g\n")
+    expect run_command("assemble bad.asm -o bad") == refusal(2, "bad.asm:2: 'g' isn't defined")
+    expect read_file_bytes("bad") is none
+
+    write_file("a.asm", "f: halt\n")
+    expect run_command("assemble a.asm -o ./a.asm")
+      == refusal(2, "--out would overwrite the source")
   })
 }
 

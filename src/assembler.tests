@@ -1,0 +1,55 @@
+test "constants, labels and every form of operand" {
+  source = """
+    base = 0x100      ; a comment: x = 1
+    last = base + 64 - 4
+    main:
+    .top: load r1, [r2 + last + r3]
+      sub\tr4, r4, r5 - 1
+      bne r4, r0, .top
+      call helper
+    helper:
+    .top:
+      set r6, -2
+      jump .top
+      ret
+    """
+  assembled = assemble(source)
+  expect assembled.routines.map(routine => routine.name) == ["main", "helper"]
+  expect assembled.code() == [
+    Instruction { opcode: :load, a: 1, b: 2, c: 3, number: 0x13c },
+    Instruction { opcode: :subtract, a: 4, b: 4, c: 5, number: 0xffff_ffff },
+    Instruction { opcode: :if_not_equal, a: 4, number: 0 },
+    Instruction { opcode: :call, number: 4 },
+    Instruction { opcode: :set, a: 6, number: 0xffff_fffe },
+    Instruction { opcode: :jump, number: 4 },
+    Instruction { opcode: :go_back },
+  ]
+}
+
+test "a listing assembles to a program with the same listing" (code: List<Instruction>) {
+  listing = Program { routines: [Routine { name: "main", code }] }.listing()
+  expect assemble(listing).listing() == listing
+}
+
+fn mistake_in(source: Str) -> Text {
+  _ = assemble(source) catch e { return "{e.line_number}: {e.message}" }
+  "none"
+}
+
+test mistake_in {
+  "halt"                       => "1: an instruction has to follow a routine's name"
+  ".a:"                        => "1: a local label has to follow a routine's name"
+  "f:\n\nf:"                   => "3: 'f' is already defined"
+  "r1 = 4"                     => "1: 'r1' can't be a name"
+  "9lives:"                    => "1: '9lives' can't be a name"
+  "f:\nfly r1"                 => "2: there's no instruction 'fly'"
+  "f: add r1, r2"              => "1: add takes two registers and a value"
+  "f: set r16, 1"              => "1: 'r16' isn't a register from r0 to r15"
+  "f: load r1, r2"             => "1: an address goes in [brackets]"
+  "f: load r1, [r1 + r2 + r3]" => "1: 'r1 + r2 + r3' has too many registers"
+  "f: set r1, 4 - r2"          => "1: a register can't be subtracted here"
+  "f: set r1, 4 +"             => "1: a number or a name is missing"
+  "f: set r1, 4294967296"      => "1: '4294967296' isn't a 32-bit number"
+  "f: set r1, 4294967295"      => "none"
+  "f:\n.a: halt\ng: jump .a"   => "3: '.a' isn't defined"
+}

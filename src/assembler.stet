@@ -1,5 +1,6 @@
 // Turns source text into a program. README.md describes the source.
 import ./instructions { Form, Instruction, Opcode, Register }
+import ./memory_map
 import ./program { Program, Routine }
 
 pub data Mistake { line_number: Int, message: Text }
@@ -16,7 +17,11 @@ type Assembler {
   routines: List<Routine> = [],
   statements: List<Statement> = [],
   // Constants and labels. A local label is kept under its routine's name, as "sum.loop".
-  symbols: Map<Text, u32> = Map(),
+  symbols: Map<Text, u32> = Map.of_pairs([
+    ("input", memory_map.input_device),
+    ("output", memory_map.output_device),
+    ("print", memory_map.print_device),
+  ]),
 }
 
 pub fn assemble(source: Str) -> Program fails Mistake {

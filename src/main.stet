@@ -3,24 +3,34 @@ import cli
 import io
 import system
 import ./assembler
+import ./processor { Processor }
 import ./program { Program }
 
 // Runs byte programs on an invented processor, and reports what its prefetcher's guesses did.
 data Arguments { command: Command }
 
 type Command =
+  | run(program: cli.File, Run)           // run a byte program, or a .asm file
   | assemble(source: cli.File, Assemble)  // turn source into a byte program
   | list(program: cli.File)               // print a program's instructions
+
+type Positive = Int where it >= 1
+
+data Run {
+  input: cli.FileOrDash?,  // what the program's input device reads
+  max_steps: Positive?,    // stop after N instructions
+}
 
 data Assemble {
   out: cli.File,  // where to save the byte program
 }
 
 Arguments is cli.Cli { command as "COMMAND" }
+Run is cli.Cli { input as "--input FILE" }
 Assemble is cli.Cli { out as "-o --out FILE" }
 
 // Each case holds the message for the user.
-type Failure = bad_input(Text) | write_failed(Text)
+type Failure = unfinished(Text) | bad_input(Text) | write_failed(Text)
 
 fn read_file(file: cli.File) -> List<u8> {
   io.read(file.path()) catch e { fail Failure.bad_input(e.unquoted()) }
@@ -57,8 +67,34 @@ fn assemble(source: cli.File, out: cli.File) {
   }
 }
 
+fn read_input(file: cli.FileOrDash?) -> List<u8> {
+  named = file else return []
+  io.reader_or_stdin(named.path()).read_all() catch e { fail Failure.bad_input(e.unquoted()) }
+}
+
+// Output is printed after each slice, so a long run shows progress and takes no more memory.
+const steps_per_slice = 16_384
+
+fn run(file: cli.File, options: Run) {
+  loaded = read_program(file)
+  var processor = Processor(loaded.code(), read_input(options.input))
+  max_steps = options.max_steps else Int.max_value()
+  while processor.status is :running and processor.steps < max_steps {
+    output = processor.run(min(steps_per_slice, max_steps - processor.steps)).output
+    if not output.is_empty() { print(output) }
+  }
+
+  place = loaded.places().get(processor.counter) else "instruction {processor.counter}"
+  match processor.status {
+    :halted => {}
+    :running => fail Failure.unfinished("stopped at {place} by --max-steps")
+    :faulted(fault) => fail Failure.unfinished("fault at {place}: {fault.description()}")
+  }
+}
+
 fn perform(command: Command) {
   match command {
+    :run(file, options) => run(file, options)
     :assemble(source, options) => assemble(source, options.out)
     :list(file) => print(read_program(file).listing())
   }
@@ -72,6 +108,7 @@ fn main() -> u8 {
   arguments = cli.read<Arguments>("fetchahead") catch e { return cli.report(e) }
   perform(arguments.command) catch failure {
     return match failure {
+      :unfinished(message) => report_error(1, message)
       :bad_input(message) => report_error(2, message)
       :write_failed(message) => report_error(3, message)
     }

@@ -64,3 +64,39 @@ test "lost output is reported" with scenarios {
     expect process.wait_for_exit(1m) == 3
   })
 }
+
+const echo_source = """
+  main:
+    set r2, -1
+  .next:
+    load r1, [input]
+    beq r1, r2, .done
+    store r1, [output]
+    jump .next
+  .done:
+    halt
+  """
+
+test "a program reads a file, standard input or nothing" with scenarios {
+  with_tool(() => {
+    write_file("echo.asm", echo_source)
+    write_file("in", "file\n")
+    expect run_command("run echo.asm --input in") == CommandResult { stdout: "file\n" }
+    expect run_command("run echo.asm --input -", input: "pipe\n").stdout == "pipe\n"
+    expect run_command("run echo.asm", input: "pipe\n") == CommandResult {}
+  })
+}
+
+test "a program that doesn't halt exits with 1, and says where it was" with scenarios {
+  with_tool(() => {
+    (source, message) = each(
+      ("f: set r1, 1\ndiv r1, r1, 0", "fault at f+1: division by zero"),
+      ("f: jump 9", "fault at instruction 9: it's past the end of the program"),
+      ("", "fault at instruction 0: it's past the end of the program"),
+      ("f: jump f", "stopped at f+0 by --max-steps"),
+    )
+    write_file("a.asm", source)
+    ended = run_command("run a.asm --max-steps 20000")
+    expect ended.exit_code == 1 and ended.stderr == "fetchahead: {message}\n"
+  })
+}

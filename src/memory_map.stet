@@ -1,0 +1,10 @@
+// What's at each address. The devices come right after RAM, where a stride that runs off its end
+// would land, and any other address faults.
+
+pub const ram_size = 0x100_0000
+
+pub const input_device = 0x100_0000   // A load takes the next byte of input, or -1 at its end.
+pub const output_device = 0x100_0004  // A store writes one byte.
+pub const print_device = 0x100_0008   // A store writes a number and a newline.
+
+pub type RamAddress = Int where 0 <= it < ram_size

@@ -8,3 +8,11 @@ pub const output_device = 0x100_0004  // A store writes one byte.
 pub const print_device = 0x100_0008   // A store writes a number and a newline.
 
 pub type RamAddress = Int where 0 <= it < ram_size
+
+pub const line_size = 64
+pub const line_count = ram_size / line_size
+
+// The number of a cache line. Only RAM has lines, so nothing that holds one can name a device.
+pub type Line = Int where 0 <= it < line_count
+
+pub fn line_of(address: RamAddress) -> Line { address / line_size }

@@ -1,0 +1,86 @@
+// A set-associative cache that evicts the least recently used line. It holds no data, only which
+// lines are present and which of those are guesses that have no outcome yet. Whenever a method
+// forgets such a guess, it returns it, so that the caller can count it.
+import ./guesses { Guess }
+import ./memory_map { Line, line_count }
+
+pub type SetCount = Int
+  where 1 <= it <= line_count and it.is_power_of_two(), "has to be a power of two, up to 262144"
+
+pub type WayCount = Int where 1 <= it <= line_count
+
+// An empty slot was used at 0, so it's filled before anything is evicted.
+data Slot { line: Line? = none, used_at: Int = 0, guessed_by: Size? = none }
+
+pub type Cache { sets: SetCount, ways: WayCount, slots: List<Slot>, uses: Int = 0 }
+  where slots.size == sets * ways
+
+pub fn Cache.new(sets: SetCount, ways: WayCount) -> Cache {
+  Cache { sets, ways, slots: List.filled(sets * ways, Slot {}) }
+}
+
+fn Cache.first_slot(self, line: Line) -> Size { (line & (@sets - 1)) * @ways }
+
+inline fn Cache.find(self, line: Line) -> Size? {
+  first = @first_slot(line)
+  for at in first..first + @ways {
+    if @slots[at].line == line { return at }
+  }
+
+  none
+}
+
+pub fn Cache.has(self, line: Line) -> Bool { @find(line) is not none }
+
+pub type Lookup = miss | hit | first_use(Guess)
+
+// Looks a line up for a real request.
+pub inline fn Cache.touch(edit self, line: Line) -> Lookup {
+  at = @find(line) else return :miss
+  @uses += 1
+  @slots[at].used_at = @uses
+  if @take_guess(at) is some(guess) { :first_use(guess) } else { :hit }
+}
+
+// Adds a line that isn't present, and returns the unused guess that it evicted, if any.
+pub fn Cache.fill(edit self, line: Line, guessed_by: Size?) -> Guess? {
+  first = @first_slot(line)
+  var oldest = first
+  for at in first + 1..first + @ways {
+    if @slots[at].used_at < @slots[oldest].used_at { oldest = at }
+  }
+
+  evicted = @take_guess(oldest)
+  @uses += 1
+  @slots[oldest] = Slot { line, used_at: @uses, guessed_by }
+  evicted
+}
+
+// Returns the guess that has sat unused for longest in this line's set. Its own line stays.
+pub fn Cache.take_oldest_guess(edit self, line: Line) -> Guess? {
+  first = @first_slot(line)
+  var oldest: Size? = none
+  for at in first..first + @ways {
+    if @slots[at].guessed_by is none { continue }
+    if oldest is some(older) and @slots[older].used_at < @slots[at].used_at { continue }
+    oldest = at
+  }
+
+  @take_guess(try oldest)
+}
+
+pub fn Cache.take_all_guesses(edit self) -> List<Guess> {
+  var taken = List<Guess>()
+  for at in 0..@slots.size {
+    if @take_guess(at) is some(guess) { taken.push(guess) }
+  }
+
+  taken
+}
+
+inline fn Cache.take_guess(edit self, at: Size) -> Guess? {
+  site = try @slots[at].guessed_by
+  line = try @slots[at].line
+  @slots[at].guessed_by = none
+  Guess { line, site }
+}

@@ -1,0 +1,23 @@
+// A guess, and what can become of it.
+import ./memory_map { Line }
+
+// `site` is the number of the load that made the guess. The program's loads and stores are its
+// sites, and are numbered from 0.
+pub data Guess { line: Line, site: Size }
+
+pub type Outcome =
+  | timely   // It had arrived when the program asked for its line.
+  | late     // It was still on its way then.
+  | unused   // It was evicted, or the program ended, before anything asked for it.
+  | harmful  // It sat unused in a set while the program missed a line that it had crowded out.
+
+pub data Outcomes { timely: Int = 0, late: Int = 0, unused: Int = 0, harmful: Int = 0 }
+
+pub fn Outcomes.add(edit self, outcome: Outcome) {
+  match outcome {
+    :timely => @timely += 1
+    :late => @late += 1
+    :unused => @unused += 1
+    :harmful => @harmful += 1
+  }
+}

@@ -27,6 +27,19 @@ pub fn Bus.has_waiting(self) -> Bool {
   @waiting_real is not none or not @waiting_guesses.is_empty()
 }
 
+pub type BusEvent = idle | start(Int) | arrival(Int)
+
+// What happens next, and in which cycle. Within a cycle, an arrival comes before a start.
+pub fn Bus.next_event(self) -> BusEvent {
+  if @on_its_way.first() is some(transfer) {
+    if not @has_waiting() or transfer.arrives_at <= @free_at {
+      return :arrival(transfer.arrives_at)
+    }
+  }
+
+  if @has_waiting() { :start(@free_at) } else { :idle }
+}
+
 pub type Request =
   | queued
   | replaced(Guess)   // A guess at the line was still waiting, and is dropped.

@@ -1,0 +1,173 @@
+// Times a program's accesses to RAM, makes the guesses, and counts what becomes of them. It sees
+// only addresses, and has no way to reach the program's data or its devices.
+import ./bus { Bus, Cycles, Transfer }
+import ./cache { Cache, SetCount, WayCount }
+import ./guesses { Guess, Outcome, Outcomes }
+import ./memory_map { Line, RamAddress, line_count, line_of }
+import ./predictor { Predictor }
+
+pub type Lines = Int where 0 <= it <= line_count
+
+pub data Hardware {
+  sets: SetCount,
+  ways: WayCount,
+  latency: Cycles,
+  interval: Cycles,
+  queue_size: Lines,
+  reach: Lines,
+} where interval <= latency and sets * ways <= line_count
+
+// What one site's own accesses cost. "Plain" is what would have happened with no guessing.
+pub data Costs {
+  misses: Int = 0,
+  plain_misses: Int = 0,
+  stalled: Int = 0,
+  // These three explain the whole difference between `stalled` and the plain stall.
+  saved: Int = 0,             // A plain miss was a hit, or was shorter.
+  lost_to_crowding: Int = 0,  // A plain hit was a miss.
+  lost_to_bus: Int = 0,       // A plain miss was longer, since a guess had just taken the bus.
+}
+
+fn Costs.add(edit self, stall: Int, plain_stall: Int) {
+  @misses += Int(stall > 0)
+  @plain_misses += Int(plain_stall > 0)
+  @stalled += stall
+  if plain_stall == 0 {
+    @lost_to_crowding += stall
+  } else if stall <= plain_stall {
+    @saved += plain_stall - stall
+  } else {
+    @lost_to_bus += stall - plain_stall
+  }
+}
+
+// What became of one load's guesses. A dropped guess was never issued.
+pub data Tally { issued: Int = 0, dropped: Int = 0, outcomes: Outcomes = Outcomes {} }
+
+// A load or a store in the program. Only loads guess.
+pub data Site { is_load: Bool, predictor: Predictor, costs: Costs = Costs {} }
+
+pub type MemoryUnit {
+  hardware: Hardware,
+  cache: Cache,
+  plain_cache: Cache,  // What the cache would hold with no guessing.
+  bus: Bus,
+  pub readonly sites: List<Site>,
+  pub readonly tallies: List<Tally>,  // One for each site.
+}
+
+// `are_loads` says of each site whether it's a load.
+pub fn MemoryUnit.new(hardware: Hardware, are_loads: [Bool]) -> MemoryUnit {
+  MemoryUnit {
+    hardware,
+    cache: Cache(hardware.sets, hardware.ways),
+    plain_cache: Cache(hardware.sets, hardware.ways),
+    bus: Bus(hardware.latency, hardware.interval, hardware.queue_size),
+    sites: are_loads.map(is_load => Site { is_load, predictor: Predictor() }),
+    tallies: List.filled(are_loads.size, Tally {}),
+  }
+}
+
+// Makes an access at cycle `now`, and returns how many cycles the processor stalls for it.
+pub fn MemoryUnit.access(edit self, site: Size, address: RamAddress, now: Int) -> Int {
+  @catch_up(now)
+  line = line_of(address)
+  plain_stall = @access_plainly(line)
+  is_hit = @look_up(line)
+  if not is_hit {
+    if plain_stall == 0 { @blame_crowding(line) }
+    @request(line, now)
+  }
+
+  if @sites[site].is_load { @guess_ahead(site, address, now) }
+  stall = if is_hit { 0 } else { @wait_for(line) - now }
+  @sites[site].costs.add(stall, plain_stall)
+  stall
+}
+
+// Ends the run at cycle `now`. Nothing will ask for the guesses that are left.
+pub fn MemoryUnit.finish(edit self, now: Int) {
+  @catch_up(now)
+  for guess in @bus.take_waiting_guesses() { @drop(guess) }
+  while not @bus.on_its_way.is_empty() {
+    transfer = @bus.take_arrival()
+    if transfer.guessed_by is some(site) { @settle(Guess { line: transfer.line, site }, :unused) }
+  }
+
+  for guess in @cache.take_all_guesses() { @settle(guess, :unused) }
+}
+
+// With no guesses the bus is always free by the next miss, since the interval is within the
+// latency.
+fn MemoryUnit.access_plainly(edit self, line: Line) -> Int {
+  if @plain_cache.touch(line) is not :miss { return 0 }
+  _ = @plain_cache.fill(line, none)
+  @hardware.latency
+}
+
+fn MemoryUnit.look_up(edit self, line: Line) -> Bool {
+  lookup = @cache.touch(line)
+  if lookup is :first_use(guess) { @settle(guess, :timely) }
+  lookup is not :miss
+}
+
+// Every line in the set is newer than this one. Had the program asked for them all, the plain cache
+// would have lost this line too, so at least one is an unused guess. It may have been blamed
+// already.
+fn MemoryUnit.blame_crowding(edit self, line: Line) {
+  if @cache.take_oldest_guess(line) is some(guess) { @settle(guess, :harmful) }
+}
+
+fn MemoryUnit.request(edit self, line: Line, now: Int) {
+  match @bus.request(line, now) {
+    :queued => {}
+    :replaced(guess) => @drop(guess)
+    :caught_up(guess) => @settle(guess, :late)
+  }
+}
+
+fn MemoryUnit.guess_ahead(edit self, site: Size, address: RamAddress, now: Int) {
+  @sites[site].predictor.observe(address, @hardware.reach, line => {
+    if not @cache.has(line) and @bus.offer(Guess { line, site }, now) is :queue_full {
+      @tallies[site].dropped += 1
+    }
+  })
+}
+
+// Runs the bus up to cycle `now`. It starts nothing in that cycle, in case a real request comes.
+fn MemoryUnit.catch_up(edit self, now: Int) {
+  loop {
+    match @bus.next_event() {
+      :start(cycle) if cycle < now => @start_next()
+      :arrival(cycle) if cycle <= now => _ = @land_next()
+      else => return
+    }
+  }
+}
+
+// Runs the bus until the line arrives, and returns that cycle.
+fn MemoryUnit.wait_for(edit self, line: Line) -> Int {
+  loop {
+    match @bus.next_event() {
+      :start(_) => @start_next()
+      :arrival(cycle) => if @land_next().line == line { return cycle }
+      :idle => panic("a line that missed has been requested")
+    }
+  }
+}
+
+fn MemoryUnit.start_next(edit self) {
+  if @bus.start_next().guessed_by is some(site) { @tallies[site].issued += 1 }
+}
+
+fn MemoryUnit.land_next(edit self) -> Transfer {
+  transfer = @bus.take_arrival()
+  if @cache.fill(transfer.line, transfer.guessed_by) is some(evicted) { @settle(evicted, :unused) }
+  transfer
+}
+
+fn MemoryUnit.settle(edit self, guess: Guess, outcome: Outcome) {
+  @tallies[guess.site].outcomes.add(outcome)
+}
+
+fn MemoryUnit.drop(edit self, guess: Guess) { @tallies[guess.site].dropped += 1 }

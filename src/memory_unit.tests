@@ -1,0 +1,72 @@
+const roomy = Hardware { sets: 1, ways: 8, latency: 100, interval: 10, queue_size: 4, reach: 1 }
+
+const streaming = 0
+const other = 1
+
+// Makes each access `gap` cycles after the last one ended. `streaming` is a load, `other` a store.
+fn play(hardware: Hardware, gap: Int, accesses: [(Int, Int)]) -> (List<Int>, MemoryUnit) {
+  var unit = MemoryUnit(hardware, [true, false]), now = 0, stalls = List<Int>()
+  for (site, line) in accesses {
+    stall = unit.access(site, line * 64, now)
+    stalls.push(stall)
+    now += stall + gap
+  }
+
+  unit.finish(now)
+  (stalls, unit)
+}
+
+fn stream(lines: [Int]) -> List<(Int, Int)> { lines.map(line => (streaming, line)) }
+
+test "a guess that has arrived is timely, and one that's left at the end is unused" {
+  (stalls, unit) = play(roomy, gap: 200, stream([0, 1, 2, 3, 4]))
+  expect stalls == [100, 100, 100, 0, 0]
+  expect unit.tallies[streaming] == Tally { issued: 3, outcomes: Outcomes { timely: 2, unused: 1 } }
+  expect unit.sites[streaming].costs
+    == Costs { misses: 3, plain_misses: 5, stalled: 300, saved: 200 }
+}
+
+test "a guess that's on its way is late, and the load waits only for the rest" {
+  // Line 3 starts 10 cycles after line 2, and is asked for 1 cycle after that arrives.
+  (stalls, unit) = play(roomy, gap: 1, stream([0, 1, 2, 3]))
+  expect stalls == [100, 100, 100, 9]
+  expect unit.tallies[streaming] == Tally { issued: 2, outcomes: Outcomes { late: 1, unused: 1 } }
+}
+
+test "a guess is timely in the cycle that it arrives, and late in the one before" {
+  expect play(roomy, gap: 10, stream([0, 1, 2, 3])).1.tallies[streaming].outcomes.timely == 1
+  expect play(roomy, gap: 9, stream([0, 1, 2, 3])).1.tallies[streaming].outcomes.late == 1
+}
+
+test "a guess that crowds out a line is harmful, even if it's used afterwards" {
+  accesses = stream([0, 1]) + [(other, 50), (streaming, 2), (other, 50), (other, 3)]
+  (stalls, unit) = play(Hardware { ..roomy, ways: 2 }, gap: 200, accesses)
+  expect stalls == [100, 100, 100, 100, 100, 0]
+  expect unit.tallies[streaming] == Tally { issued: 1, outcomes: Outcomes { harmful: 1 } }
+  expect unit.sites[other].costs.lost_to_crowding == 100
+}
+
+test "a guess isn't blamed for a line that would have been evicted anyway" {
+  accesses = [(other, 50)] + stream([0, 1, 2]) + [(other, 50)]
+  unit = play(Hardware { ..roomy, ways: 3 }, gap: 200, accesses).1
+  expect unit.tallies[streaming].outcomes == Outcomes { unused: 1 }
+}
+
+test "a real request waits for a guess that has the bus, but not for those in the queue" {
+  slow = Hardware { ..roomy, interval: 80, reach: 4 }
+  (stalls, unit) = play(slow, gap: 1, stream([0, 1, 2]) + [(other, 50)])
+  expect stalls[3] == 59 + 100
+  expect unit.sites[other].costs.lost_to_bus == 59
+  expect unit.tallies[streaming]
+    == Tally { issued: 2, dropped: 2, outcomes: Outcomes { unused: 2 } }
+}
+
+test "a real request wins the bus in the very cycle that it comes free" {
+  slow = Hardware { ..roomy, interval: 80, reach: 4 }
+  expect play(slow, gap: 60, stream([0, 1, 2]) + [(other, 50)]).0[3] == 100
+}
+
+test "stores don't guess" {
+  unit = play(roomy, gap: 200, [0, 1, 2, 3].map(line => (other, line))).1
+  expect unit.tallies[other] == Tally {}
+}

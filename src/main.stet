@@ -3,8 +3,14 @@ import cli
 import io
 import system
 import ./assembler
+import ./bus { Cycles }
+import ./cache { SetCount, WayCount }
+import ./emulator { Emulator }
+import ./memory_map { line_count }
+import ./memory_unit { Hardware, Lines }
 import ./processor { Processor }
 import ./program { Program }
+import ./report
 
 // Runs byte programs on an invented processor, and reports what its prefetcher's guesses did.
 data Arguments { command: Command }
@@ -19,6 +25,25 @@ type Positive = Int where it >= 1
 data Run {
   input: cli.FileOrDash?,  // what the program's input device reads
   max_steps: Positive?,    // stop after N instructions
+  sets: SetCount = 64,     // sets in the cache
+  ways: WayCount = 4,      // 64-byte lines in each set
+  latency: Cycles = 100,   // cycles that a line takes to arrive
+  interval: Cycles = 10,   // cycles between lines on the bus
+  queue: Lines = 16,       // guesses that can wait for the bus
+  reach: Lines = 16,       // lines that a load may guess ahead; 0 turns guessing off
+}
+  where interval <= latency, "--interval can't be longer than --latency",
+    sets * ways <= line_count, "the cache can't be larger than RAM"
+
+fn Run.hardware(self) -> Hardware {
+  Hardware {
+    sets: @sets,
+    ways: @ways,
+    latency: @latency,
+    interval: @interval,
+    queue_size: @queue,
+    reach: @reach,
+  }
 }
 
 data Assemble {
@@ -77,13 +102,30 @@ const steps_per_slice = 16_384
 
 fn run(file: cli.File, options: Run) {
   loaded = read_program(file)
-  var processor = Processor(loaded.code(), read_input(options.input))
+  var emulator = Emulator(loaded.code(), read_input(options.input), options.hardware())
+  var last_byte: u8? = none
   max_steps = options.max_steps else Int.max_value()
-  while processor.status is :running and processor.steps < max_steps {
-    output = processor.run(min(steps_per_slice, max_steps - processor.steps)).output
-    if not output.is_empty() { print(output) }
+  while emulator.processor.status is :running and emulator.processor.steps < max_steps {
+    output = emulator.run(min(steps_per_slice, max_steps - emulator.processor.steps))
+    last_byte = output.last() else continue
+    print(output)
   }
 
+  emulator.finish()
+  print(gap_after(last_byte) + report.report(loaded, emulator))
+  check_halted(loaded, emulator.processor)
+}
+
+// A blank line parts the program's output, if it had any, from the report.
+fn gap_after(last_byte: u8?) -> Str {
+  match last_byte {
+    none => ""
+    some('\n') => "\n"
+    some(_) => "\n\n"
+  }
+}
+
+fn check_halted(loaded: Program, processor: Processor) {
   place = loaded.places().get(processor.counter) else "instruction {processor.counter}"
   match processor.status {
     :halted => {}

@@ -77,13 +77,19 @@ const echo_source = """
     halt
   """
 
+// What a successful run printed before its report.
+fn output_of(ended: CommandResult) -> Text {
+  expect ended.exit_code == 0 and ended.stderr == ""
+  ended.stdout.cut_text("Cycles in each routine").0
+}
+
 test "a program reads a file, standard input or nothing" with scenarios {
   with_tool(() => {
     write_file("echo.asm", echo_source)
     write_file("in", "file\n")
-    expect run_command("run echo.asm --input in") == CommandResult { stdout: "file\n" }
-    expect run_command("run echo.asm --input -", input: "pipe\n").stdout == "pipe\n"
-    expect run_command("run echo.asm", input: "pipe\n") == CommandResult {}
+    expect output_of(run_command("run echo.asm --input in")) == "file\n\n"
+    expect output_of(run_command("run echo.asm --input -", input: "pipe")) == "pipe\n\n"
+    expect output_of(run_command("run echo.asm", input: "pipe\n")) == ""
   })
 }
 
@@ -98,5 +104,59 @@ test "a program that doesn't halt exits with 1, and says where it was" with scen
     write_file("a.asm", source)
     ended = run_command("run a.asm --max-steps 20000")
     expect ended.exit_code == 1 and ended.stderr == "fetchahead: {message}\n"
+    expect ended.stdout.contains("Guesses made by each load")
+  })
+}
+
+// Reads six lines in a row, and writes one line that's far away after each.
+const stream_source = """
+  main:
+    set r2, 384
+    call stream
+    halt
+  stream:
+  .next:
+    load r3, [r1]
+    store r3, [0x8000]
+    add r1, r1, 64
+    blt r1, r2, .next
+    ret
+  """
+
+test "the report, worked by hand" with scenarios {
+  // Lines 0 to 2 miss. Lines 3 to 5 are each guessed one load ahead, and stall for 6, 90 and 6.
+  with_tool(() => {
+    write_file("a.asm", stream_source)
+    expect run_command("run a.asm --reach 1").stdout == """
+      Cycles in each routine
+      routine  instructions  no guesses  - saved  + crowding  + bus  = cycles  change
+      main                3           3        0           0      0         3      0%
+      stream             25         725      198           0      0       527  -27.3%
+      (all)              28         728      198           0      0       530  -27.2%
+
+      Guesses made by each load
+      load      pattern  issued  timely  late  unused  harmful  dropped
+      stream+0  +64           4       0     3       1        0        0
+
+      Misses, and cycles saved or lost, at each load and store
+      access    instruction         runs  misses  no guesses  saved  crowding  bus
+      stream+0  load r3, [r1]          6       6           6    198         0    0
+      stream+1  store r3, [0x8000]     6       1           1      0         0    0
+
+      """
+  })
+}
+
+test "hardware that makes no sense is refused" with scenarios {
+  with_tool(() => {
+    write_file("a.asm", stream_source)
+    (options, message) = each(
+      ("--sets 48", "has to be a power of two"),
+      ("--ways 0", "--ways"),
+      ("--latency 5", "--interval can't be longer than --latency"),
+      ("--sets 262144 --ways 2", "the cache can't be larger than RAM"),
+    )
+    ended = run_command("run a.asm {options}")
+    expect ended.exit_code == 2 and ended.stdout == "" and ended.stderr.contains(message)
   })
 }

@@ -1,0 +1,41 @@
+// Joins the processor to the memory unit. An instruction takes one cycle, and a miss adds its
+// stall.
+import ./instructions { Instruction }
+import ./memory_unit { Hardware, MemoryUnit }
+import ./processor { Processor }
+
+pub type Emulator {
+  pub readonly processor: Processor,
+  pub readonly memory: MemoryUnit,
+  pub readonly site_of: List<Size?>,  // For each instruction, its site if it's a load or a store.
+  stalled: Int = 0,
+}
+
+pub fn Emulator.new(code: [Instruction], take input: List<u8>, hardware: Hardware) -> Emulator {
+  var site_of = List<Size?>(), are_loads = List<Bool>()
+  for instruction in code {
+    if instruction.opcode.form is :memory {
+      site_of.push(are_loads.size)
+      are_loads.push(instruction.opcode.is_load())
+    } else {
+      site_of.push(none)
+    }
+  }
+
+  Emulator { processor: Processor(code, input), memory: MemoryUnit(hardware, are_loads), site_of }
+}
+
+pub fn Emulator.cycles(self) -> Int { @processor.steps + @stalled }
+
+// Runs at most `max_steps` more instructions, and returns what they wrote to the output devices.
+pub fn Emulator.run(edit self, max_steps: Int) -> List<u8> {
+  activity = @processor.run(max_steps)
+  for access in activity.accesses {
+    site = @site_of[access.instruction] else panic("only a load or a store accesses memory")
+    @stalled += @memory.access(site, access.address, now: access.step + @stalled)
+  }
+
+  activity.output
+}
+
+pub fn Emulator.finish(edit self) { @memory.finish(@cycles()) }

@@ -1,0 +1,123 @@
+// Formats a finished run for the engineer. README.md explains the columns.
+import unicode
+import ./emulator { Emulator }
+import ./program { Program }
+
+pub fn report(program: Program, run: Emulator) -> Text {
+  [routine_table(program, run), guess_table(program, run), cost_table(program, run)].join("\n")
+}
+
+// The cycles that some instructions took. A routine's don't include those of routines that it
+// calls.
+data Timing {
+  instructions: Int = 0,
+  stalled: Int = 0,
+  saved: Int = 0,
+  crowding: Int = 0,
+  bus: Int = 0,
+}
+
+fn timing(run: Emulator, first: Int, count: Int) -> Timing {
+  var total = Timing {}
+  for instruction in first..first + count {
+    total.instructions += run.processor.runs[instruction]
+    site = run.site_of[instruction] else continue
+    costs = run.memory.sites[site].costs
+    total.stalled += costs.stalled
+    total.saved += costs.saved
+    total.crowding += costs.lost_to_crowding
+    total.bus += costs.lost_to_bus
+  }
+
+  total
+}
+
+fn Timing.cycles(self) -> Int { @instructions + @stalled }
+fn Timing.plain_cycles(self) -> Int { @cycles() + @saved - @crowding - @bus }
+
+fn Timing.row(self, name: Str) -> List<Text> {
+  counts = [@instructions, @plain_cycles(), @saved, @crowding, @bus, @cycles()]
+  texts([name]) + numbers(counts) + [change(@plain_cycles(), @cycles())]
+}
+
+fn change(before: Int, after: Int) -> Text {
+  if after == before { return "0%" }
+  percent = 100.0 * F64((after - before).abs()) / F64(before)
+  "{if after < before { "-" } else { "+" }}{percent.to_fixed(1)}%"
+}
+
+fn routine_table(program: Program, run: Emulator) -> Text {
+  headings = [
+    "routine", "instructions", "no guesses", "- saved", "+ crowding", "+ bus", "= cycles", "change",
+  ]
+  var rows: List<List<Text>> = [texts(headings)], first = 0
+  for routine in program.routines {
+    rows.push(timing(run, first, routine.code.size).row(routine.name))
+    first += routine.code.size
+  }
+
+  rows.push(timing(run, 0, first).row("(all)"))
+  section("Cycles in each routine", rows, text_columns: 1)
+}
+
+fn guess_table(program: Program, run: Emulator) -> Text {
+  headings = ["load", "pattern", "issued", "timely", "late", "unused", "harmful", "dropped"]
+  var rows: List<List<Text>> = [texts(headings)]
+  for instruction, place in program.places() {
+    number = run.site_of[instruction] else continue
+    site = run.memory.sites[number]
+    if not site.is_load { continue }
+
+    tally = run.memory.tallies[number]
+    outcomes = tally.outcomes
+    counts = [
+      tally.issued,
+      outcomes.timely,
+      outcomes.late,
+      outcomes.unused,
+      outcomes.harmful,
+      tally.dropped,
+    ]
+    rows.push(texts([place, pattern_text(site.predictor.pattern())]) + numbers(counts))
+  }
+
+  section("Guesses made by each load", rows, text_columns: 2)
+}
+
+fn pattern_text(differences: [i32]) -> Text {
+  if differences.is_empty() { return "none" }
+  differences.map(difference => "{if difference > 0 { "+" } else { "" }}{difference}").join(" ")
+}
+
+fn cost_table(program: Program, run: Emulator) -> Text {
+  headings = ["access", "instruction", "runs", "misses", "no guesses", "saved", "crowding", "bus"]
+  code = program.code()
+  var rows: List<List<Text>> = [texts(headings)]
+  for instruction, place in program.places() {
+    site = run.site_of[instruction] else continue
+    costs = run.memory.sites[site].costs
+    counts = [
+      run.processor.runs[instruction],
+      costs.misses,
+      costs.plain_misses,
+      costs.saved,
+      costs.lost_to_crowding,
+      costs.lost_to_bus,
+    ]
+    rows.push(texts([place, code[instruction].source()]) + numbers(counts))
+  }
+
+  section("Misses, and cycles saved or lost, at each load and store", rows, text_columns: 2)
+}
+
+fn texts(cells: [Str]) -> List<Text> { cells.map(cell => "{cell}") }
+fn numbers(counts: [Int]) -> List<Text> { counts.map(count => count.with_commas()) }
+
+// The first row has the headings. The columns after the first `text_columns` hold numbers.
+fn section(title: Str, rows: [List<Text>], text_columns: Int) -> Text {
+  alignments = List.filled_by(rows[0].size, column => {
+    if column < text_columns { unicode.Align.left } else { unicode.Align.right }
+  })
+
+  "{title}\n{unicode.format_table(rows, alignments)}"
+}

@@ -21,3 +21,5 @@ pub fn Outcomes.add(edit self, outcome: Outcome) {
     :harmful => @harmful += 1
   }
 }
+
+pub fn Outcomes.total(self) -> Int { @timely + @late + @unused + @harmful }

@@ -7,10 +7,11 @@ import ./bus { Cycles }
 import ./cache { SetCount, WayCount }
 import ./emulator { Emulator }
 import ./memory_map { line_count }
-import ./memory_unit { Hardware, Lines }
+import ./memory_unit { Hardware, QueueSize }
 import ./processor { Processor }
 import ./program { Program }
 import ./report
+import ./throttle { Reach }
 
 // Runs byte programs on an invented processor, and reports what its prefetcher's guesses did.
 data Arguments { command: Command }
@@ -29,8 +30,9 @@ data Run {
   ways: WayCount = 4,      // 64-byte lines in each set
   latency: Cycles = 100,   // cycles that a line takes to arrive
   interval: Cycles = 10,   // cycles between lines on the bus
-  queue: Lines = 16,       // guesses that can wait for the bus
-  reach: Lines = 16,       // lines that a load may guess ahead; 0 turns guessing off
+  queue: QueueSize = 16,   // guesses that can wait for the bus
+  reach: Reach = 16,       // the most lines that a load may guess ahead, or 0 for no guessing
+  fixed: Bool,             // keep every load at that reach, and never adapt it
 }
   where interval <= latency, "--interval can't be longer than --latency",
     sets * ways <= line_count, "the cache can't be larger than RAM"
@@ -42,7 +44,8 @@ fn Run.hardware(self) -> Hardware {
     latency: @latency,
     interval: @interval,
     queue_size: @queue,
-    reach: @reach,
+    max_reach: @reach,
+    is_reach_fixed: @fixed,
   }
 }
 

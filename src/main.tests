@@ -135,8 +135,8 @@ test "the report, worked by hand" with scenarios {
       (all)              28         728      198           0      0       530  -27.2%
 
       Guesses made by each load
-      load      pattern  issued  timely  late  unused  harmful  dropped
-      stream+0  +64           4       0     3       1        0        0
+      load      issued  timely  late  unused  harmful  dropped  reach  back-offs  pattern
+      stream+0       4       0     3       1        0        0      1          0  +64
 
       Misses, and cycles saved or lost, at each load and store
       access    instruction         runs  misses  no guesses  saved  crowding  bus

@@ -5,16 +5,18 @@ import ./cache { Cache, SetCount, WayCount }
 import ./guesses { Guess, Outcome, Outcomes }
 import ./memory_map { Line, RamAddress, line_count, line_of }
 import ./predictor { Predictor }
+import ./throttle { Reach, Throttle }
 
-pub type Lines = Int where 0 <= it <= line_count
+pub type QueueSize = Int where 0 <= it <= line_count
 
 pub data Hardware {
   sets: SetCount,
   ways: WayCount,
   latency: Cycles,
   interval: Cycles,
-  queue_size: Lines,
-  reach: Lines,
+  queue_size: QueueSize,
+  max_reach: Reach,
+  is_reach_fixed: Bool = false,
 } where interval <= latency and sets * ways <= line_count
 
 // What one site's own accesses cost. "Plain" is what would have happened with no guessing.
@@ -45,7 +47,7 @@ fn Costs.add(edit self, stall: Int, plain_stall: Int) {
 pub data Tally { issued: Int = 0, dropped: Int = 0, outcomes: Outcomes = Outcomes {} }
 
 // A load or a store in the program. Only loads guess.
-pub data Site { is_load: Bool, predictor: Predictor, costs: Costs = Costs {} }
+pub data Site { is_load: Bool, predictor: Predictor, throttle: Throttle, costs: Costs = Costs {} }
 
 pub type MemoryUnit {
   hardware: Hardware,
@@ -58,12 +60,13 @@ pub type MemoryUnit {
 
 // `are_loads` says of each site whether it's a load.
 pub fn MemoryUnit.new(hardware: Hardware, are_loads: [Bool]) -> MemoryUnit {
+  throttle = Throttle(hardware.max_reach, hardware.is_reach_fixed)
   MemoryUnit {
     hardware,
     cache: Cache(hardware.sets, hardware.ways),
     plain_cache: Cache(hardware.sets, hardware.ways),
     bus: Bus(hardware.latency, hardware.interval, hardware.queue_size),
-    sites: are_loads.map(is_load => Site { is_load, predictor: Predictor() }),
+    sites: are_loads.map(is_load => Site { is_load, predictor: Predictor(), throttle }),
     tallies: List.filled(are_loads.size, Tally {}),
   }
 }
@@ -85,16 +88,17 @@ pub fn MemoryUnit.access(edit self, site: Size, address: RamAddress, now: Int) -
   stall
 }
 
-// Ends the run at cycle `now`. Nothing will ask for the guesses that are left.
+// Ends the run at cycle `now`. Nothing will ask for the guesses that are left. That isn't their
+// fault, so they don't change any reach.
 pub fn MemoryUnit.finish(edit self, now: Int) {
   @catch_up(now)
   for guess in @bus.take_waiting_guesses() { @drop(guess) }
   while not @bus.on_its_way.is_empty() {
     transfer = @bus.take_arrival()
-    if transfer.guessed_by is some(site) { @settle(Guess { line: transfer.line, site }, :unused) }
+    if transfer.guessed_by is some(site) { @count(Guess { line: transfer.line, site }, :unused) }
   }
 
-  for guess in @cache.take_all_guesses() { @settle(guess, :unused) }
+  for guess in @cache.take_all_guesses() { @count(guess, :unused) }
 }
 
 // With no guesses the bus is always free by the next miss, since the interval is within the
@@ -127,7 +131,9 @@ fn MemoryUnit.request(edit self, line: Line, now: Int) {
 }
 
 fn MemoryUnit.guess_ahead(edit self, site: Size, address: RamAddress, now: Int) {
-  @sites[site].predictor.observe(address, @hardware.reach, line => {
+  edit load = @sites[site]
+  load.throttle.count_run()
+  load.predictor.observe(address, load.throttle.reach, line => {
     if not @cache.has(line) and @bus.offer(Guess { line, site }, now) is :queue_full {
       @tallies[site].dropped += 1
     }
@@ -167,6 +173,11 @@ fn MemoryUnit.land_next(edit self) -> Transfer {
 }
 
 fn MemoryUnit.settle(edit self, guess: Guess, outcome: Outcome) {
+  @count(guess, outcome)
+  @sites[guess.site].throttle.record(outcome)
+}
+
+fn MemoryUnit.count(edit self, guess: Guess, outcome: Outcome) {
   @tallies[guess.site].outcomes.add(outcome)
 }
 

@@ -1,4 +1,4 @@
-const roomy = Hardware { sets: 1, ways: 8, latency: 100, interval: 10, queue_size: 4, reach: 1 }
+const roomy = Hardware { sets: 1, ways: 8, latency: 100, interval: 10, queue_size: 4, max_reach: 1 }
 
 const streaming = 0
 const other = 1
@@ -53,7 +53,7 @@ test "a guess isn't blamed for a line that would have been evicted anyway" {
 }
 
 test "a real request waits for a guess that has the bus, but not for those in the queue" {
-  slow = Hardware { ..roomy, interval: 80, reach: 4 }
+  slow = Hardware { ..roomy, interval: 80, max_reach: 4, is_reach_fixed: true }
   (stalls, unit) = play(slow, gap: 1, stream([0, 1, 2]) + [(other, 50)])
   expect stalls[3] == 59 + 100
   expect unit.sites[other].costs.lost_to_bus == 59
@@ -62,11 +62,38 @@ test "a real request waits for a guess that has the bus, but not for those in th
 }
 
 test "a real request wins the bus in the very cycle that it comes free" {
-  slow = Hardware { ..roomy, interval: 80, reach: 4 }
+  slow = Hardware { ..roomy, interval: 80, max_reach: 4, is_reach_fixed: true }
   expect play(slow, gap: 60, stream([0, 1, 2]) + [(other, 50)]).0[3] == 100
 }
 
 test "stores don't guess" {
   unit = play(roomy, gap: 200, [0, 1, 2, 3].map(line => (other, line))).1
   expect unit.tallies[other] == Tally {}
+}
+
+test "a load whose guesses are late reaches further, until they're timely" {
+  unit = play(
+    Hardware { ..roomy, ways: 32, queue_size: 16, max_reach: 64 },
+    gap: 15,
+    stream(List.filled_by(500, line => line)),
+  ).1
+  expect unit.sites[streaming].throttle.reach == 8
+  expect unit.tallies[streaming].outcomes.timely > 450
+}
+
+test "a load whose guesses crowd out another's line backs off" {
+  // Each burst is just long enough to cause a guess, which evicts line 9000.
+  var accesses = List<(Int, Int)>()
+  for burst in 0..80 {
+    first = burst * burst
+    accesses += [(other, 9000)] + stream([first, first + 200, first + 400])
+  }
+
+  tight = Hardware { ..roomy, ways: 4 }
+  adaptive = play(tight, gap: 200, accesses).1
+  expect adaptive.sites[streaming].throttle.reach == 0
+  expect adaptive.tallies[streaming].outcomes == Outcomes { harmful: 16 }
+
+  fixed = play(Hardware { ..tight, is_reach_fixed: true }, gap: 200, accesses).1
+  expect fixed.tallies[streaming].outcomes == Outcomes { harmful: 79, unused: 1 }
 }

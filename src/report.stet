@@ -57,11 +57,14 @@ fn routine_table(program: Program, run: Emulator) -> Text {
   }
 
   rows.push(timing(run, 0, first).row("(all)"))
-  section("Cycles in each routine", rows, text_columns: 1)
+  section("Cycles in each routine", rows, text_columns: [0])
 }
 
 fn guess_table(program: Program, run: Emulator) -> Text {
-  headings = ["load", "pattern", "issued", "timely", "late", "unused", "harmful", "dropped"]
+  headings = [
+    "load", "issued", "timely", "late", "unused", "harmful", "dropped", "reach", "back-offs",
+    "pattern",
+  ]
   var rows: List<List<Text>> = [texts(headings)]
   for instruction, place in program.places() {
     number = run.site_of[instruction] else continue
@@ -77,11 +80,13 @@ fn guess_table(program: Program, run: Emulator) -> Text {
       outcomes.unused,
       outcomes.harmful,
       tally.dropped,
+      site.throttle.reach,
+      site.throttle.back_offs,
     ]
-    rows.push(texts([place, pattern_text(site.predictor.pattern())]) + numbers(counts))
+    rows.push(texts([place]) + numbers(counts) + [pattern_text(site.predictor.pattern())])
   }
 
-  section("Guesses made by each load", rows, text_columns: 2)
+  section("Guesses made by each load", rows, text_columns: [0, 9])
 }
 
 fn pattern_text(differences: [i32]) -> Text {
@@ -107,16 +112,16 @@ fn cost_table(program: Program, run: Emulator) -> Text {
     rows.push(texts([place, code[instruction].source()]) + numbers(counts))
   }
 
-  section("Misses, and cycles saved or lost, at each load and store", rows, text_columns: 2)
+  section("Misses, and cycles saved or lost, at each load and store", rows, text_columns: [0, 1])
 }
 
 fn texts(cells: [Str]) -> List<Text> { cells.map(cell => "{cell}") }
 fn numbers(counts: [Int]) -> List<Text> { counts.map(count => count.with_commas()) }
 
-// The first row has the headings. The columns after the first `text_columns` hold numbers.
-fn section(title: Str, rows: [List<Text>], text_columns: Int) -> Text {
+// The first row has the headings. Columns of text are aligned left, and the others right.
+fn section(title: Str, rows: [List<Text>], text_columns: [Int]) -> Text {
   alignments = List.filled_by(rows[0].size, column => {
-    if column < text_columns { unicode.Align.left } else { unicode.Align.right }
+    if text_columns.has(column) { unicode.Align.left } else { unicode.Align.right }
   })
 
   "{title}\n{unicode.format_table(rows, alignments)}"

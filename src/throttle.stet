@@ -1,0 +1,78 @@
+// Adapts one load's reach, which is how many lines it may guess ahead, to how its guesses turn out.
+import ./guesses { Outcome, Outcomes }
+import ./memory_map { line_count }
+
+pub type Reach = Int where 0 <= it <= line_count
+
+const starting_reach = 2
+const outcomes_per_review = 16
+
+// A pause is counted in runs of the load, and doubles each time until its guesses do well.
+const shortest_pause = 256
+const longest_pause = 16_384
+
+type Verdict = back_off | hold | reach_further
+
+fn review(recent: Outcomes) -> Verdict {
+  useful = recent.timely + recent.late
+  if recent.harmful >= 4 or useful < 8 { return :back_off }
+  if useful >= 12 and recent.late > recent.harmful { :reach_further } else { :hold }
+}
+
+pub type Throttle {
+  max_reach: Reach,
+  is_fixed: Bool,
+  pub readonly reach: Reach,
+  pub readonly back_offs: Int = 0,
+  recent: Outcomes = Outcomes {},  // Since the last review.
+  to_skip: Size = 0,
+  pause_left: Size = 0,
+  next_pause: Size = shortest_pause,
+}
+
+// A fixed throttle stays at `max_reach`, whatever happens.
+pub fn Throttle.new(max_reach: Reach, is_fixed: Bool) -> Throttle {
+  reach = if is_fixed { max_reach } else { min(starting_reach, max_reach) }
+  Throttle { max_reach, is_fixed, reach }
+}
+
+// Counts one run of the load. A paused load gets no outcomes, so only time can start it again.
+pub fn Throttle.count_run(edit self) {
+  if @pause_left == 0 { return }
+  @pause_left -= 1
+  if @pause_left == 0 { @reach = 1 }
+}
+
+pub fn Throttle.record(edit self, outcome: Outcome) {
+  if @is_fixed or @reach == 0 { return }
+  if @to_skip > 0 {
+    @to_skip -= 1
+    return
+  }
+
+  @recent.add(outcome)
+  if @recent.total() < outcomes_per_review { return }
+
+  match review(replace(edit @recent, Outcomes {})) {
+    :back_off => @back_off()
+    :hold => @next_pause = shortest_pause
+    :reach_further => @reach_further()
+  }
+}
+
+// The next few guesses had too little head start to show whether the new reach is enough. If their
+// outcomes counted, the reach would double once too often.
+fn Throttle.reach_further(edit self) {
+  further = min(2 * @reach, @max_reach)
+  if further > @reach { @to_skip = further }
+  @reach = further
+  @next_pause = shortest_pause
+}
+
+fn Throttle.back_off(edit self) {
+  @back_offs += 1
+  @reach /= 2
+  if @reach > 0 { return }
+  @pause_left = @next_pause
+  @next_pause = min(2 * @next_pause, longest_pause)
+}

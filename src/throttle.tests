@@ -1,0 +1,57 @@
+test review {
+  Outcomes { timely: 16 }                      => :hold
+  Outcomes { timely: 15, late: 1 }             => :reach_further
+  Outcomes { late: 12, unused: 4 }             => :reach_further
+  Outcomes { late: 11, unused: 5 }             => :hold
+  Outcomes { timely: 10, late: 3, harmful: 3 } => :hold
+  Outcomes { late: 12, harmful: 4 }            => :back_off
+  Outcomes { timely: 8, unused: 8 }            => :hold
+  Outcomes { timely: 7, unused: 9 }            => :back_off
+}
+
+// Records one review's worth of an outcome, and returns the new reach.
+fn Throttle.after(edit self, outcome: Outcome) -> Int {
+  for _ in 0..@to_skip + 16 { @record(outcome) }
+  @reach
+}
+
+fn Throttle.runs_until_resumed(edit self) -> Int {
+  var runs = 0
+  while @reach == 0 {
+    @count_run()
+    runs += 1
+  }
+
+  runs
+}
+
+test "late guesses double the reach up to its limit, and harmful ones halve it" {
+  var throttle = Throttle(max_reach: 12, is_fixed: false)
+  for reach in [4, 8, 12, 12] { expect throttle.after(:late) == reach }
+  for reach in [6, 3, 1, 0, 0] { expect throttle.after(:harmful) == reach }
+  expect throttle.back_offs == 4
+}
+
+test "a paused load tries again, less often each time, until it does well" {
+  var throttle = Throttle(max_reach: 1, is_fixed: false)
+  for pause in [256, 512, 1024, 2048, 4096, 8192, 16_384, 16_384] {
+    expect throttle.after(:unused) == 0
+    expect throttle.runs_until_resumed() == pause
+  }
+
+  expect throttle.after(:timely) == 1
+  expect throttle.after(:harmful) == 0
+  expect throttle.runs_until_resumed() == 256
+}
+
+test "a fixed reach never changes" {
+  var throttle = Throttle(max_reach: 5, is_fixed: true)
+  expect throttle.after(each(Outcome.all)) == 5
+}
+
+test "the outcomes just after the reach grows aren't held against it" {
+  var throttle = Throttle(max_reach: 16, is_fixed: false)
+  for _ in 0..16 + 4 { throttle.record(:late) }
+  for _ in 0..16 { throttle.record(:timely) }
+  expect throttle.reach == 4
+}

@@ -3,6 +3,7 @@
 import ./instructions { Instruction }
 import ./memory_unit { Hardware, MemoryUnit }
 import ./processor { Processor }
+import ./trace { Trace }
 
 pub type Emulator {
   pub readonly processor: Processor,
@@ -11,7 +12,12 @@ pub type Emulator {
   stalled: Int = 0,
 }
 
-pub fn Emulator.new(code: [Instruction], take input: List<u8>, hardware: Hardware) -> Emulator {
+pub fn Emulator.new(
+  code: [Instruction],
+  take input: List<u8>,
+  hardware: Hardware,
+  take trace: Trace,
+) -> Emulator {
   var site_of = List<Size?>(), are_loads = List<Bool>()
   for instruction in code {
     if instruction.opcode.form is :memory {
@@ -22,7 +28,11 @@ pub fn Emulator.new(code: [Instruction], take input: List<u8>, hardware: Hardwar
     }
   }
 
-  Emulator { processor: Processor(code, input), memory: MemoryUnit(hardware, are_loads), site_of }
+  Emulator {
+    processor: Processor(code, input),
+    memory: MemoryUnit(hardware, are_loads, trace),
+    site_of,
+  }
 }
 
 pub fn Emulator.cycles(self) -> Int { @processor.steps + @stalled }

@@ -12,6 +12,7 @@ import ./processor { Processor }
 import ./program { Program }
 import ./report
 import ./throttle { Reach }
+import ./trace { Trace }
 
 // Runs byte programs on an invented processor, and reports what its prefetcher's guesses did.
 data Arguments { command: Command }
@@ -26,6 +27,8 @@ type Positive = Int where it >= 1
 data Run {
   input: cli.FileOrDash?,  // what the program's input device reads
   max_steps: Positive?,    // stop after N instructions
+  trace: Size = 0,         // list the memory unit's first N events
+  trace_from: Size = 0,    // start that list at cycle N
   sets: SetCount = 64,     // sets in the cache
   ways: WayCount = 4,      // 64-byte lines in each set
   latency: Cycles = 100,   // cycles that a line takes to arrive
@@ -105,7 +108,8 @@ const steps_per_slice = 16_384
 
 fn run(file: cli.File, options: Run) {
   loaded = read_program(file)
-  var emulator = Emulator(loaded.code(), read_input(options.input), options.hardware())
+  trace = Trace(options.trace, options.trace_from)
+  var emulator = Emulator(loaded.code(), read_input(options.input), options.hardware(), trace)
   var last_byte: u8? = none
   max_steps = options.max_steps else Int.max_value()
   while emulator.processor.status is :running and emulator.processor.steps < max_steps {

@@ -147,6 +147,25 @@ test "the report, worked by hand" with scenarios {
   })
 }
 
+test "a trace lists a stretch of events" with scenarios {
+  with_tool(() => {
+    write_file("a.asm", stream_source)
+    ended = run_command("run a.asm --reach 1 --trace 8 --trace-from 310")
+    expect ended.stdout.cut_text("Events\n").1 == """
+      cycle  line      access    event
+        310  0x000080  stream+0  miss
+        310  0x0000c0  stream+0  guess waits for the bus
+        310  0x000080            real request starts
+        320  0x0000c0  stream+0  guess is issued
+        410  0x000080            line arrives
+        414  0x0000c0  stream+0  miss
+        414  0x0000c0  stream+0  guess is late
+        414  0x000100  stream+0  guess waits for the bus
+
+      """
+  })
+}
+
 test "hardware that makes no sense is refused" with scenarios {
   with_tool(() => {
     write_file("a.asm", stream_source)

@@ -6,6 +6,7 @@ import ./guesses { Guess, Outcome, Outcomes }
 import ./memory_map { Line, RamAddress, line_count, line_of }
 import ./predictor { Predictor }
 import ./throttle { Reach, Throttle }
+import ./trace { Trace }
 
 pub type QueueSize = Int where 0 <= it <= line_count
 
@@ -56,10 +57,11 @@ pub type MemoryUnit {
   bus: Bus,
   pub readonly sites: List<Site>,
   pub readonly tallies: List<Tally>,  // One for each site.
+  pub readonly trace: Trace,
 }
 
 // `are_loads` says of each site whether it's a load.
-pub fn MemoryUnit.new(hardware: Hardware, are_loads: [Bool]) -> MemoryUnit {
+pub fn MemoryUnit.new(hardware: Hardware, are_loads: [Bool], take trace: Trace) -> MemoryUnit {
   throttle = Throttle(hardware.max_reach, hardware.is_reach_fixed)
   MemoryUnit {
     hardware,
@@ -68,6 +70,7 @@ pub fn MemoryUnit.new(hardware: Hardware, are_loads: [Bool]) -> MemoryUnit {
     bus: Bus(hardware.latency, hardware.interval, hardware.queue_size),
     sites: are_loads.map(is_load => Site { is_load, predictor: Predictor(), throttle }),
     tallies: List.filled(are_loads.size, Tally {}),
+    trace,
   }
 }
 
@@ -78,6 +81,7 @@ pub fn MemoryUnit.access(edit self, site: Size, address: RamAddress, now: Int) -
   plain_stall = @access_plainly(line)
   is_hit = @look_up(line)
   if not is_hit {
+    @trace.note(if plain_stall == 0 { :crowded_out } else { :missed }, line, site)
     if plain_stall == 0 { @blame_crowding(line) }
     @request(line, now)
   }
@@ -132,10 +136,19 @@ fn MemoryUnit.request(edit self, line: Line, now: Int) {
 
 fn MemoryUnit.guess_ahead(edit self, site: Size, address: RamAddress, now: Int) {
   edit load = @sites[site]
-  load.throttle.count_run()
+  if load.throttle.count_run() is some(reach) {
+    @trace.note(:reach_changed(reach), line_of(address), site)
+  }
+
   load.predictor.observe(address, load.throttle.reach, line => {
-    if not @cache.has(line) and @bus.offer(Guess { line, site }, now) is :queue_full {
-      @tallies[site].dropped += 1
+    if @cache.has(line) { return }
+    match @bus.offer(Guess { line, site }, now) {
+      :queued => @trace.note(:guess_queued, line, site)
+      :already_requested => {}
+      :queue_full => {
+        @tallies[site].dropped += 1
+        @trace.note(:guess_dropped, line, site)
+      }
     }
   })
 }
@@ -146,9 +159,11 @@ fn MemoryUnit.catch_up(edit self, now: Int) {
     match @bus.next_event() {
       :start(cycle) if cycle < now => @start_next()
       :arrival(cycle) if cycle <= now => _ = @land_next()
-      else => return
+      else => break
     }
   }
+
+  @trace.move_to(now)
 }
 
 // Runs the bus until the line arrives, and returns that cycle.
@@ -163,22 +178,37 @@ fn MemoryUnit.wait_for(edit self, line: Line) -> Int {
 }
 
 fn MemoryUnit.start_next(edit self) {
-  if @bus.start_next().guessed_by is some(site) { @tallies[site].issued += 1 }
+  @trace.move_to(@bus.free_at)
+  transfer = @bus.start_next()
+  if transfer.guessed_by is some(site) {
+    @tallies[site].issued += 1
+    @trace.note(:guess_issued, transfer.line, site)
+  } else {
+    @trace.note(:real_started, transfer.line, none)
+  }
 }
 
 fn MemoryUnit.land_next(edit self) -> Transfer {
   transfer = @bus.take_arrival()
+  @trace.move_to(transfer.arrives_at)
+  @trace.note(:arrived, transfer.line, transfer.guessed_by)
   if @cache.fill(transfer.line, transfer.guessed_by) is some(evicted) { @settle(evicted, :unused) }
   transfer
 }
 
 fn MemoryUnit.settle(edit self, guess: Guess, outcome: Outcome) {
   @count(guess, outcome)
-  @sites[guess.site].throttle.record(outcome)
+  if @sites[guess.site].throttle.record(outcome) is some(reach) {
+    @trace.note(:reach_changed(reach), guess.line, guess.site)
+  }
 }
 
 fn MemoryUnit.count(edit self, guess: Guess, outcome: Outcome) {
   @tallies[guess.site].outcomes.add(outcome)
+  @trace.note(:settled(outcome), guess.line, guess.site)
 }
 
-fn MemoryUnit.drop(edit self, guess: Guess) { @tallies[guess.site].dropped += 1 }
+fn MemoryUnit.drop(edit self, guess: Guess) {
+  @tallies[guess.site].dropped += 1
+  @trace.note(:guess_dropped, guess.line, guess.site)
+}

@@ -5,7 +5,7 @@ const other = 1
 
 // Makes each access `gap` cycles after the last one ended. `streaming` is a load, `other` a store.
 fn play(hardware: Hardware, gap: Int, accesses: [(Int, Int)]) -> (List<Int>, MemoryUnit) {
-  var unit = MemoryUnit(hardware, [true, false]), now = 0, stalls = List<Int>()
+  var unit = MemoryUnit(hardware, [true, false], Trace(0)), now = 0, stalls = List<Int>()
   for (site, line) in accesses {
     stall = unit.access(site, line * 64, now)
     stalls.push(stall)

@@ -1,10 +1,17 @@
 // Formats a finished run for the engineer. README.md explains the columns.
 import unicode
 import ./emulator { Emulator }
+import ./memory_map { line_size }
 import ./program { Program }
 
 pub fn report(program: Program, run: Emulator) -> Text {
-  [routine_table(program, run), guess_table(program, run), cost_table(program, run)].join("\n")
+  var sections: List<Text> = [
+    routine_table(program, run),
+    guess_table(program, run),
+    cost_table(program, run),
+  ]
+  if not run.memory.trace.events.is_empty() { sections.push(trace_table(program, run)) }
+  sections.join("\n")
 }
 
 // The cycles that some instructions took. A routine's don't include those of routines that it
@@ -113,6 +120,22 @@ fn cost_table(program: Program, run: Emulator) -> Text {
   }
 
   section("Misses, and cycles saved or lost, at each load and store", rows, text_columns: [0, 1])
+}
+
+fn trace_table(program: Program, run: Emulator) -> Text {
+  var site_places = List<Text>()
+  for instruction, place in program.places() {
+    if run.site_of[instruction] is not none { site_places.push(place) }
+  }
+
+  var rows: List<List<Text>> = [texts(["cycle", "line", "access", "event"])]
+  for event in run.memory.trace.events {
+    address = "0x{(event.line * line_size).hex(6)}"
+    place = if event.site is some(site) { site_places[site][..] } else { "" }
+    rows.push(numbers([event.cycle]) + texts([address, place, event.happening.description()]))
+  }
+
+  section("Events", rows, text_columns: [1, 2, 3])
 }
 
 fn texts(cells: [Str]) -> List<Text> { cells.map(cell => "{cell}") }

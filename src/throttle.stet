@@ -37,27 +37,34 @@ pub fn Throttle.new(max_reach: Reach, is_fixed: Bool) -> Throttle {
 }
 
 // Counts one run of the load. A paused load gets no outcomes, so only time can start it again.
-pub fn Throttle.count_run(edit self) {
-  if @pause_left == 0 { return }
+// Returns the new reach, if it has changed.
+pub fn Throttle.count_run(edit self) -> Reach? {
+  if @pause_left == 0 { return none }
   @pause_left -= 1
-  if @pause_left == 0 { @reach = 1 }
+  if @pause_left > 0 { return none }
+  @reach = 1
+  @reach
 }
 
-pub fn Throttle.record(edit self, outcome: Outcome) {
-  if @is_fixed or @reach == 0 { return }
+// Returns the new reach, if it has changed.
+pub fn Throttle.record(edit self, outcome: Outcome) -> Reach? {
+  if @is_fixed or @reach == 0 { return none }
   if @to_skip > 0 {
     @to_skip -= 1
-    return
+    return none
   }
 
   @recent.add(outcome)
-  if @recent.total() < outcomes_per_review { return }
+  if @recent.total() < outcomes_per_review { return none }
 
+  before = @reach
   match review(replace(edit @recent, Outcomes {})) {
     :back_off => @back_off()
     :hold => @next_pause = shortest_pause
     :reach_further => @reach_further()
   }
+
+  if @reach == before { none } else { @reach }
 }
 
 // The next few guesses had too little head start to show whether the new reach is enough. If their

@@ -11,14 +11,14 @@ test review {
 
 // Records one review's worth of an outcome, and returns the new reach.
 fn Throttle.after(edit self, outcome: Outcome) -> Int {
-  for _ in 0..@to_skip + 16 { @record(outcome) }
+  for _ in 0..@to_skip + 16 { _ = @record(outcome) }
   @reach
 }
 
 fn Throttle.runs_until_resumed(edit self) -> Int {
   var runs = 0
   while @reach == 0 {
-    @count_run()
+    _ = @count_run()
     runs += 1
   }
 
@@ -51,7 +51,7 @@ test "a fixed reach never changes" {
 
 test "the outcomes just after the reach grows aren't held against it" {
   var throttle = Throttle(max_reach: 16, is_fixed: false)
-  for _ in 0..16 + 4 { throttle.record(:late) }
-  for _ in 0..16 { throttle.record(:timely) }
+  for _ in 0..16 + 4 { _ = throttle.record(:late) }
+  for _ in 0..16 { _ = throttle.record(:timely) }
   expect throttle.reach == 4
 }

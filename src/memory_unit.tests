@@ -1,3 +1,7 @@
+import random
+import ./model { Model }
+import ./workloads
+
 const roomy = Hardware { sets: 1, ways: 8, latency: 100, interval: 10, queue_size: 4, max_reach: 1 }
 
 const streaming = 0
@@ -96,4 +100,61 @@ test "a load whose guesses crowd out another's line backs off" {
 
   fixed = play(Hardware { ..tight, is_reach_fixed: true }, gap: 200, accesses).1
   expect fixed.tallies[streaming].outcomes == Outcomes { harmful: 79, unused: 1 }
+}
+
+fn model_of(hardware: Hardware) -> Model {
+  settings = model.Settings {
+    sets: hardware.sets,
+    ways: hardware.ways,
+    latency: hardware.latency,
+    interval: hardware.interval,
+    queue_size: hardware.queue_size,
+    max_reach: hardware.max_reach,
+    is_fixed: hardware.is_reach_fixed,
+  }
+
+  Model(settings, workloads.are_loads.size)
+}
+
+fn tally_of(history: [Text]) -> Tally {
+  outcomes = Outcomes {
+    timely: history.count(name => name == "timely"),
+    late: history.count(name => name == "late"),
+    unused: history.count(name => name == "unused"),
+    harmful: history.count(name => name == "harmful"),
+  }
+
+  issued = history.count(name => name == "issued")
+  Tally { issued, dropped: history.count(name => name == "dropped"), outcomes }
+}
+
+fn compare_with_model(seed: Int, accesses: Size) {
+  var rng = random.new(seed)
+  hardware = workloads.hardware(edit rng)
+  var unit = MemoryUnit(hardware, workloads.are_loads, Trace(0))
+  var plain = model_of(hardware)
+  var now = 0
+  for touch in workloads.touches(edit rng, accesses) {
+    stall = unit.access(touch.site, touch.address, now)
+    expect stall == plain.access(touch.site, workloads.are_loads[touch.site], touch.address)
+    now += stall + touch.gap
+    for _ in 0..touch.gap { plain.tick() }
+  }
+
+  unit.finish(now)
+  plain.finish()
+  for site, load in plain.loads {
+    expect unit.tallies[site] == tally_of(load.history)
+    expect unit.sites[site].throttle.reach == load.reach
+  }
+}
+
+test "every stall, outcome and reach matches a model that ticks through each cycle" (seed: Int) {
+  set_time_limit(120s)
+  compare_with_model(seed, accesses: 300)
+}
+
+test "the model agrees on runs that are long enough for paused loads to start again" {
+  set_time_limit(120s)
+  compare_with_model(seed: each(0..20), accesses: 4000)
 }

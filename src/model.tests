@@ -1,0 +1,207 @@
+// A slow, plain memory unit that ticks through every cycle, and calls nothing of the real one's.
+// Lines and addresses are plain numbers, and each set is a list with its oldest line first.
+
+pub data Settings {
+  sets: Int,
+  ways: Int,
+  latency: Int,
+  interval: Int,
+  queue_size: Int,
+  max_reach: Int,
+  is_fixed: Bool,
+}
+
+// `owner` is the load whose guess this is, for as long as that has no outcome.
+data Entry { line: Int, owner: Int? = none, due: Int = 0 }
+
+pub data Load {
+  addresses: List<Int> = [],
+  future: List<Int> = [],  // The addresses that have been predicted and not yet reached.
+  period: Int = 0,
+  reach: Int,
+  recent: List<Text> = [],
+  skip: Int = 0,
+  pause: Int = 0,
+  pauses_in_a_row: Int = 0,
+  history: List<Text> = [],  // "issued", "dropped", or an outcome, for each time that it happened.
+}
+
+pub type Model {
+  settings: Settings,
+  cache: List<List<Entry>>,
+  plain: List<List<Int>>,
+  real: Int? = none,
+  queue: List<Entry> = [],
+  flying: List<Entry> = [],
+  last_start: Int? = none,
+  now: Int = 0,
+  pub readonly loads: List<Load>,
+}
+
+pub fn Model.new(settings: Settings, sites: Size) -> Model {
+  reach = if settings.is_fixed { settings.max_reach } else { min(2, settings.max_reach) }
+  Model {
+    settings,
+    cache: List.filled(settings.sets, List<Entry>()),
+    plain: List.filled(settings.sets, List<Int>()),
+    loads: List.filled(sites, Load { reach }),
+  }
+}
+
+// Ends this cycle, in which a line may start, and begins the next, in which one may arrive.
+pub fn Model.tick(edit self) {
+  if @last_start is none or @now - (@last_start else 0) >= @settings.interval { @start() }
+  @now += 1
+  if @flying.is_empty() or @flying[0].due > @now { return }
+
+  entry = @flying.remove(0)
+  set = entry.line % @settings.sets
+  @cache[set].push(entry)
+  if @cache[set].size > @settings.ways {
+    if @cache[set].remove(0).owner is some(owner) { @settle(owner, "unused") }
+  }
+}
+
+fn Model.start(edit self) {
+  if @real is none and @queue.is_empty() { return }
+  entry = if @real.take() is some(line) { Entry { line } } else { @queue.remove(0) }
+  if entry.owner is some(owner) { @loads[owner].history.push("issued") }
+  @flying.push(Entry { ..entry, due: @now + @settings.latency })
+  @last_start = @now
+}
+
+fn Model.holds(self, line: Int) -> Bool { @cache[line % @settings.sets].any(e => e.line == line) }
+
+// Returns the stall.
+pub fn Model.access(edit self, site: Int, is_load: Bool, address: Int) -> Int {
+  line = address / 64
+  set = line % @settings.sets
+  was_plain_hit = @plain[set].has(line)
+  @plain[set] =
+    copy (@plain[set].filter(other => other != line) + [line]).last_items(@settings.ways)
+
+  if @cache[set].find_where(e => e.line == line) is some(at) {
+    if @cache[set].remove(at).owner is some(owner) { @settle(owner, "timely") }
+    @cache[set].push(Entry { line })
+  } else {
+    if was_plain_hit and @cache[set].find_where(e => e.owner is not none) is some(at) {
+      if @cache[set][at].owner.take() is some(owner) { @settle(owner, "harmful") }
+    }
+
+    @ask_for(line)
+  }
+
+  if is_load { @predict(site, address) }
+  began = @now
+  while not @holds(line) { @tick() }
+  @now - began
+}
+
+fn Model.ask_for(edit self, line: Int) {
+  if @flying.find_where(e => e.line == line) is some(at) {
+    if @flying[at].owner.take() is some(owner) { @settle(owner, "late") }
+    return
+  }
+
+  @real = line
+  if @queue.find_where(e => e.line == line) is some(at) {
+    if @queue.remove(at).owner is some(owner) { @loads[owner].history.push("dropped") }
+  }
+}
+
+fn Model.predict(edit self, site: Int, address: Int) {
+  for guessed in @loads[site].predict(address) {
+    if not 0 <= guessed < 1 << 24 { continue }
+    line = guessed / 64
+    if @holds(line) or @real == line or (@queue + @flying).any(e => e.line == line) { continue }
+    if @queue.size < @settings.queue_size {
+      @queue.push(Entry { line, owner: site })
+    } else {
+      @loads[site].history.push("dropped")
+    }
+  }
+}
+
+// How many of the latest differences have equaled the one `period` before them.
+fn streak(addresses: [Int], period: Int) -> Int {
+  var at = addresses.size - 1
+  while at > period
+      and addresses[at] - addresses[at - 1] == addresses[at - period] - addresses[at - period - 1] {
+    at -= 1
+  }
+
+  addresses.size - 1 - at
+}
+
+fn crossings(path: [Int]) -> Int {
+  var count = 0
+  for at in 1..path.size { count += Int(path[at] >> 6 != path[at - 1] >> 6) }
+  count
+}
+
+fn Load.predict(edit self, address: Int) -> List<Int> {
+  if @pause == 1 { @reach = 1 }
+  @pause = max(@pause - 1, 0)
+  if @addresses.last() == address { return [] }
+
+  @addresses.push(address)
+  if @period > 0 and streak(@addresses, @period) > 0 {
+    if not @future.is_empty() { expect @future.remove(0) == address }
+  } else {
+    @future = []
+    confirmed =
+      List.filled_by(16, at => at + 1).filter(period => streak(@addresses, period) >= period)
+    @period = confirmed.min_by(period => (-streak(@addresses, period), period)) else 0
+  }
+
+  var guessed = List<Int>()
+  for _ in 0..8 {
+    if @period == 0 or crossings([address] + @future) >= @reach { break }
+    path = @addresses.last_items(17) + @future
+    last = path.size - 1
+    next = path[last] + path[last - @period + 1] - path[last - @period]
+    @future.push(next)
+    if crossings([path[last], next]) == 1 { guessed.push(next) }
+  }
+
+  guessed
+}
+
+fn Model.settle(edit self, owner: Int, outcome: Str) {
+  edit load = @loads[owner]
+  load.history.push(outcome)
+  if @settings.is_fixed or load.reach == 0 { return }
+  load.recent.push(outcome)
+  if load.recent.size < load.skip + 16 { return }
+
+  recent = copy load.recent[load.skip..]
+  (load.recent, load.skip) = ([], 0)
+  late = recent.count(name => name == "late")
+  harmful = recent.count(name => name == "harmful")
+  useful = late + recent.count(name => name == "timely")
+  if harmful >= 4 or useful < 8 {
+    load.reach /= 2
+    if load.reach == 0 {
+      load.pause = 256 << min(load.pauses_in_a_row, 6)
+      load.pauses_in_a_row += 1
+    }
+
+    return
+  }
+
+  load.pauses_in_a_row = 0
+  if useful >= 12 and late > harmful and load.reach < @settings.max_reach {
+    load.reach = min(load.reach * 2, @settings.max_reach)
+    load.skip = load.reach
+  }
+}
+
+pub fn Model.finish(edit self) {
+  for entry in @queue {
+    if entry.owner is some(owner) { @loads[owner].history.push("dropped") }
+  }
+
+  for entry in @flying + @cache.flat_map(set => set) {
+    if entry.owner is some(owner) { @loads[owner].history.push("unused") }
+  }
+}

@@ -7,6 +7,9 @@ const max_period = 16
 // A short stride takes many steps to cross a line, so this bounds the work for one load.
 const max_steps_per_load = 8
 
+// A streak this long has long since confirmed its pattern, so it's counted no further.
+const max_streak = 1024
+
 type Period = Int where 1 <= it <= max_period
 
 // How far the pattern has been followed past the load's last address.
@@ -17,7 +20,7 @@ pub type Predictor {
   // Newest first. A difference is never 0, so the starting values match nothing.
   differences: [i32; max_period] = [0; max_period],
   // streaks[p - 1] is how many differences in a row have equaled the one p before them.
-  streaks: [Int; max_period] = [0; max_period],
+  streaks: [u32; max_period] = [0; max_period],
   period: Period? = none,
   ahead: Lookahead = Lookahead {},
 }
@@ -42,7 +45,8 @@ pub inline fn Predictor.observe(edit self, address: RamAddress, reach: Int, gues
   for _ in 0..max_steps_per_load {
     if @ahead.lines >= reach { break }
     from = @ahead.address
-    @ahead.address += @differences[period - 1 - @ahead.steps % period]
+    phase = if period == 1 { 0 } else { @ahead.steps % period }  // A stride needs no division.
+    @ahead.address += @differences[period - 1 - phase]
     @ahead.steps += 1
     if @ahead.address.floor_div(line_size) == from.floor_div(line_size) { continue }
 
@@ -52,12 +56,14 @@ pub inline fn Predictor.observe(edit self, address: RamAddress, reach: Int, gues
 }
 
 // Returns whether the difference kept to the pattern. A pattern is kept until it's broken.
-fn Predictor.learn(edit self, difference: i32) -> Bool {
+simd fn Predictor.learn(edit self, difference: i32) -> Bool {
   before = @differences
+  var streaks = @streaks
   for at in 0..max_period {
-    @streaks[at] = if before[at] == difference { @streaks[at] + 1 } else { 0 }
+    streaks[at] = if before[at] == difference { min(streaks[at], max_streak) + 1 } else { 0 }
   }
 
+  @streaks = streaks
   @differences[1..].copy_from(before[..max_period - 1])
   @differences[0] = difference
 

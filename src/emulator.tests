@@ -34,8 +34,8 @@ test "guessing speeds up one routine and slows the other, and backing off limits
   adaptive = run_to_end(two_routines, usual).emulator.memory
   fixed = run_to_end(two_routines, Hardware { ..usual, is_reach_fixed: true }).emulator.memory
   expect adaptive.sites[array_load].costs.misses == 2
-  expect adaptive.sites[field_load].throttle.reach == 0
-  expect adaptive.tallies[field_load].outcomes.harmful > 0
+  expect adaptive.ledger.throttles[field_load].reach == 0
+  expect adaptive.ledger.tallies[field_load].outcomes.harmful > 0
 
   harm = adaptive.sites[table_load].costs.lost_to_crowding
   expect 0 < harm < fixed.sites[table_load].costs.lost_to_crowding / 10

@@ -2,7 +2,8 @@
 // only addresses, and has no way to reach the program's data or its devices.
 import ./bus { Bus, Cycles, Transfer }
 import ./cache { Cache, SetCount, WayCount }
-import ./guesses { Guess, Outcome, Outcomes }
+import ./guesses { Guess }
+import ./ledger { Ledger }
 import ./memory_map { Line, RamAddress, line_count, line_of }
 import ./predictor { Predictor }
 import ./throttle { Reach, Throttle }
@@ -44,11 +45,8 @@ fn Costs.add(edit self, stall: Int, plain_stall: Int) {
   }
 }
 
-// What became of one load's guesses. A dropped guess was never issued.
-pub data Tally { issued: Int = 0, dropped: Int = 0, outcomes: Outcomes = Outcomes {} }
-
 // A load or a store in the program. Only loads guess.
-pub data Site { is_load: Bool, predictor: Predictor, throttle: Throttle, costs: Costs = Costs {} }
+pub data Site { is_load: Bool, predictor: Predictor, costs: Costs = Costs {} }
 
 pub type MemoryUnit {
   hardware: Hardware,
@@ -56,8 +54,7 @@ pub type MemoryUnit {
   plain_cache: Cache,  // What the cache would hold with no guessing.
   bus: Bus,
   pub readonly sites: List<Site>,
-  pub readonly tallies: List<Tally>,  // One for each site.
-  pub readonly trace: Trace,
+  pub readonly ledger: Ledger,
 }
 
 // `are_loads` says of each site whether it's a load.
@@ -68,9 +65,8 @@ pub fn MemoryUnit.new(hardware: Hardware, are_loads: [Bool], take trace: Trace) 
     cache: Cache(hardware.sets, hardware.ways),
     plain_cache: Cache(hardware.sets, hardware.ways),
     bus: Bus(hardware.latency, hardware.interval, hardware.queue_size),
-    sites: are_loads.map(is_load => Site { is_load, predictor: Predictor(), throttle }),
-    tallies: List.filled(are_loads.size, Tally {}),
-    trace,
+    sites: are_loads.map(is_load => Site { is_load, predictor: Predictor() }),
+    ledger: Ledger(are_loads.size, throttle, trace),
   }
 }
 
@@ -81,7 +77,7 @@ pub fn MemoryUnit.access(edit self, site: Size, address: RamAddress, now: Int) -
   plain_stall = @access_plainly(line)
   is_hit = @look_up(line)
   if not is_hit {
-    @trace.note(if plain_stall == 0 { :crowded_out } else { :missed }, line, site)
+    @ledger.trace.note(if plain_stall == 0 { :crowded_out } else { :missed }, line, site)
     if plain_stall == 0 { @blame_crowding(line) }
     @request(line, now)
   }
@@ -92,17 +88,16 @@ pub fn MemoryUnit.access(edit self, site: Size, address: RamAddress, now: Int) -
   stall
 }
 
-// Ends the run at cycle `now`. Nothing will ask for the guesses that are left. That isn't their
-// fault, so they don't change any reach.
+// Ends the run at cycle `now`. Nothing will ask for the guesses that are left.
 pub fn MemoryUnit.finish(edit self, now: Int) {
   @catch_up(now)
-  for guess in @bus.take_waiting_guesses() { @drop(guess) }
+  for guess in @bus.take_waiting_guesses() { @ledger.drop(guess) }
   while not @bus.on_its_way.is_empty() {
     transfer = @bus.take_arrival()
-    if transfer.guessed_by is some(site) { @count(Guess { line: transfer.line, site }, :unused) }
+    if transfer.guessed_by is some(site) { @ledger.write_off(Guess { line: transfer.line, site }) }
   }
 
-  for guess in @cache.take_all_guesses() { @count(guess, :unused) }
+  for guess in @cache.take_all_guesses() { @ledger.write_off(guess) }
 }
 
 // With no guesses the bus is always free by the next miss, since the interval is within the
@@ -115,7 +110,7 @@ fn MemoryUnit.access_plainly(edit self, line: Line) -> Int {
 
 fn MemoryUnit.look_up(edit self, line: Line) -> Bool {
   lookup = @cache.touch(line)
-  if lookup is :first_use(guess) { @settle(guess, :timely) }
+  if lookup is :first_use(guess) { @ledger.settle(guess, :timely) }
   lookup is not :miss
 }
 
@@ -123,32 +118,25 @@ fn MemoryUnit.look_up(edit self, line: Line) -> Bool {
 // would have lost this line too, so at least one is an unused guess. It may have been blamed
 // already.
 fn MemoryUnit.blame_crowding(edit self, line: Line) {
-  if @cache.take_oldest_guess(line) is some(guess) { @settle(guess, :harmful) }
+  if @cache.take_oldest_guess(line) is some(guess) { @ledger.settle(guess, :harmful) }
 }
 
 fn MemoryUnit.request(edit self, line: Line, now: Int) {
   match @bus.request(line, now) {
     :queued => {}
-    :replaced(guess) => @drop(guess)
-    :caught_up(guess) => @settle(guess, :late)
+    :replaced(guess) => @ledger.drop(guess)
+    :caught_up(guess) => @ledger.settle(guess, :late)
   }
 }
 
 fn MemoryUnit.guess_ahead(edit self, site: Size, address: RamAddress, now: Int) {
-  edit load = @sites[site]
-  if load.throttle.count_run() is some(reach) {
-    @trace.note(:reach_changed(reach), line_of(address), site)
-  }
-
-  load.predictor.observe(address, load.throttle.reach, line => {
+  reach = @ledger.count_run(site, line_of(address))
+  @sites[site].predictor.observe(address, reach, line => {
     if @cache.has(line) { return }
     match @bus.offer(Guess { line, site }, now) {
-      :queued => @trace.note(:guess_queued, line, site)
+      :queued => @ledger.trace.note(:guess_queued, line, site)
       :already_requested => {}
-      :queue_full => {
-        @tallies[site].dropped += 1
-        @trace.note(:guess_dropped, line, site)
-      }
+      :queue_full => @ledger.drop(Guess { line, site })
     }
   })
 }
@@ -163,7 +151,7 @@ fn MemoryUnit.catch_up(edit self, now: Int) {
     }
   }
 
-  @trace.move_to(now)
+  @ledger.trace.move_to(now)
 }
 
 // Runs the bus until the line arrives, and returns that cycle.
@@ -178,37 +166,22 @@ fn MemoryUnit.wait_for(edit self, line: Line) -> Int {
 }
 
 fn MemoryUnit.start_next(edit self) {
-  @trace.move_to(@bus.free_at)
+  @ledger.trace.move_to(@bus.free_at)
   transfer = @bus.start_next()
   if transfer.guessed_by is some(site) {
-    @tallies[site].issued += 1
-    @trace.note(:guess_issued, transfer.line, site)
+    @ledger.issue(Guess { line: transfer.line, site })
   } else {
-    @trace.note(:real_started, transfer.line, none)
+    @ledger.trace.note(:real_started, transfer.line, none)
   }
 }
 
 fn MemoryUnit.land_next(edit self) -> Transfer {
   transfer = @bus.take_arrival()
-  @trace.move_to(transfer.arrives_at)
-  @trace.note(:arrived, transfer.line, transfer.guessed_by)
-  if @cache.fill(transfer.line, transfer.guessed_by) is some(evicted) { @settle(evicted, :unused) }
-  transfer
-}
-
-fn MemoryUnit.settle(edit self, guess: Guess, outcome: Outcome) {
-  @count(guess, outcome)
-  if @sites[guess.site].throttle.record(outcome) is some(reach) {
-    @trace.note(:reach_changed(reach), guess.line, guess.site)
+  @ledger.trace.move_to(transfer.arrives_at)
+  @ledger.trace.note(:arrived, transfer.line, transfer.guessed_by)
+  if @cache.fill(transfer.line, transfer.guessed_by) is some(evicted) {
+    @ledger.settle(evicted, :unused)
   }
-}
 
-fn MemoryUnit.count(edit self, guess: Guess, outcome: Outcome) {
-  @tallies[guess.site].outcomes.add(outcome)
-  @trace.note(:settled(outcome), guess.line, guess.site)
-}
-
-fn MemoryUnit.drop(edit self, guess: Guess) {
-  @tallies[guess.site].dropped += 1
-  @trace.note(:guess_dropped, guess.line, guess.site)
+  transfer
 }

@@ -1,4 +1,6 @@
 import random
+import ./guesses { Outcomes }
+import ./ledger { Tally }
 import ./model { Model }
 import ./workloads
 
@@ -25,7 +27,8 @@ fn stream(lines: [Int]) -> List<(Int, Int)> { lines.map(line => (streaming, line
 test "a guess that has arrived is timely, and one that's left at the end is unused" {
   (stalls, unit) = play(roomy, gap: 200, stream([0, 1, 2, 3, 4]))
   expect stalls == [100, 100, 100, 0, 0]
-  expect unit.tallies[streaming] == Tally { issued: 3, outcomes: Outcomes { timely: 2, unused: 1 } }
+  expect unit.ledger.tallies[streaming]
+    == Tally { issued: 3, outcomes: Outcomes { timely: 2, unused: 1 } }
   expect unit.sites[streaming].costs
     == Costs { misses: 3, plain_misses: 5, stalled: 300, saved: 200 }
 }
@@ -34,26 +37,27 @@ test "a guess that's on its way is late, and the load waits only for the rest" {
   // Line 3 starts 10 cycles after line 2, and is asked for 1 cycle after that arrives.
   (stalls, unit) = play(roomy, gap: 1, stream([0, 1, 2, 3]))
   expect stalls == [100, 100, 100, 9]
-  expect unit.tallies[streaming] == Tally { issued: 2, outcomes: Outcomes { late: 1, unused: 1 } }
+  expect unit.ledger.tallies[streaming]
+    == Tally { issued: 2, outcomes: Outcomes { late: 1, unused: 1 } }
 }
 
 test "a guess is timely in the cycle that it arrives, and late in the one before" {
-  expect play(roomy, gap: 10, stream([0, 1, 2, 3])).1.tallies[streaming].outcomes.timely == 1
-  expect play(roomy, gap: 9, stream([0, 1, 2, 3])).1.tallies[streaming].outcomes.late == 1
+  expect play(roomy, gap: 10, stream([0, 1, 2, 3])).1.ledger.tallies[streaming].outcomes.timely == 1
+  expect play(roomy, gap: 9, stream([0, 1, 2, 3])).1.ledger.tallies[streaming].outcomes.late == 1
 }
 
 test "a guess that crowds out a line is harmful, even if it's used afterwards" {
   accesses = stream([0, 1]) + [(other, 50), (streaming, 2), (other, 50), (other, 3)]
   (stalls, unit) = play(Hardware { ..roomy, ways: 2 }, gap: 200, accesses)
   expect stalls == [100, 100, 100, 100, 100, 0]
-  expect unit.tallies[streaming] == Tally { issued: 1, outcomes: Outcomes { harmful: 1 } }
+  expect unit.ledger.tallies[streaming] == Tally { issued: 1, outcomes: Outcomes { harmful: 1 } }
   expect unit.sites[other].costs.lost_to_crowding == 100
 }
 
 test "a guess isn't blamed for a line that would have been evicted anyway" {
   accesses = [(other, 50)] + stream([0, 1, 2]) + [(other, 50)]
   unit = play(Hardware { ..roomy, ways: 3 }, gap: 200, accesses).1
-  expect unit.tallies[streaming].outcomes == Outcomes { unused: 1 }
+  expect unit.ledger.tallies[streaming].outcomes == Outcomes { unused: 1 }
 }
 
 test "a real request waits for a guess that has the bus, but not for those in the queue" {
@@ -61,7 +65,7 @@ test "a real request waits for a guess that has the bus, but not for those in th
   (stalls, unit) = play(slow, gap: 1, stream([0, 1, 2]) + [(other, 50)])
   expect stalls[3] == 59 + 100
   expect unit.sites[other].costs.lost_to_bus == 59
-  expect unit.tallies[streaming]
+  expect unit.ledger.tallies[streaming]
     == Tally { issued: 2, dropped: 2, outcomes: Outcomes { unused: 2 } }
 }
 
@@ -72,7 +76,7 @@ test "a real request wins the bus in the very cycle that it comes free" {
 
 test "stores don't guess" {
   unit = play(roomy, gap: 200, [0, 1, 2, 3].map(line => (other, line))).1
-  expect unit.tallies[other] == Tally {}
+  expect unit.ledger.tallies[other] == Tally {}
 }
 
 test "a load whose guesses are late reaches further, until they're timely" {
@@ -81,8 +85,8 @@ test "a load whose guesses are late reaches further, until they're timely" {
     gap: 15,
     stream(List.filled_by(500, line => line)),
   ).1
-  expect unit.sites[streaming].throttle.reach == 8
-  expect unit.tallies[streaming].outcomes.timely > 450
+  expect unit.ledger.throttles[streaming].reach == 8
+  expect unit.ledger.tallies[streaming].outcomes.timely > 450
 }
 
 test "a load whose guesses crowd out another's line backs off" {
@@ -95,11 +99,11 @@ test "a load whose guesses crowd out another's line backs off" {
 
   tight = Hardware { ..roomy, ways: 4 }
   adaptive = play(tight, gap: 200, accesses).1
-  expect adaptive.sites[streaming].throttle.reach == 0
-  expect adaptive.tallies[streaming].outcomes == Outcomes { harmful: 16 }
+  expect adaptive.ledger.throttles[streaming].reach == 0
+  expect adaptive.ledger.tallies[streaming].outcomes == Outcomes { harmful: 16 }
 
   fixed = play(Hardware { ..tight, is_reach_fixed: true }, gap: 200, accesses).1
-  expect fixed.tallies[streaming].outcomes == Outcomes { harmful: 79, unused: 1 }
+  expect fixed.ledger.tallies[streaming].outcomes == Outcomes { harmful: 79, unused: 1 }
 }
 
 fn model_of(hardware: Hardware) -> Model {
@@ -144,8 +148,8 @@ fn compare_with_model(seed: Int, accesses: Size) {
   unit.finish(now)
   plain.finish()
   for site, load in plain.loads {
-    expect unit.tallies[site] == tally_of(load.history)
-    expect unit.sites[site].throttle.reach == load.reach
+    expect unit.ledger.tallies[site] == tally_of(load.history)
+    expect unit.ledger.throttles[site].reach == load.reach
   }
 }
 

@@ -10,7 +10,7 @@ pub fn report(program: Program, run: Emulator) -> Text {
     guess_table(program, run),
     cost_table(program, run),
   ]
-  if not run.memory.trace.events.is_empty() { sections.push(trace_table(program, run)) }
+  if not run.memory.ledger.trace.events.is_empty() { sections.push(trace_table(program, run)) }
   sections.join("\n")
 }
 
@@ -78,7 +78,8 @@ fn guess_table(program: Program, run: Emulator) -> Text {
     site = run.memory.sites[number]
     if not site.is_load { continue }
 
-    tally = run.memory.tallies[number]
+    tally = run.memory.ledger.tallies[number]
+    throttle = run.memory.ledger.throttles[number]
     outcomes = tally.outcomes
     counts = [
       tally.issued,
@@ -87,8 +88,8 @@ fn guess_table(program: Program, run: Emulator) -> Text {
       outcomes.unused,
       outcomes.harmful,
       tally.dropped,
-      site.throttle.reach,
-      site.throttle.back_offs,
+      throttle.reach,
+      throttle.back_offs,
     ]
     rows.push(texts([place]) + numbers(counts) + [pattern_text(site.predictor.pattern())])
   }
@@ -129,7 +130,7 @@ fn trace_table(program: Program, run: Emulator) -> Text {
   }
 
   var rows: List<List<Text>> = [texts(["cycle", "line", "access", "event"])]
-  for event in run.memory.trace.events {
+  for event in run.memory.ledger.trace.events {
     address = "0x{(event.line * line_size).hex(6)}"
     place = if event.site is some(site) { site_places[site][..] } else { "" }
     rows.push(numbers([event.cycle]) + texts([address, place, event.happening.description()]))

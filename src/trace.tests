@@ -59,7 +59,7 @@ test "real requests go first, no line is fetched twice at once, and each guess e
   }
 
   unit.finish(now)
-  expect unit.trace.events.map(event => event.cycle).is_sorted()
-  expect_fair_bus(unit.trace.events, hardware.interval)
-  expect_one_outcome_each(unit.trace.events)
+  expect unit.ledger.trace.events.map(event => event.cycle).is_sorted()
+  expect_fair_bus(unit.ledger.trace.events, hardware.interval)
+  expect_one_outcome_each(unit.ledger.trace.events)
 }

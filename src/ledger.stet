@@ -1,0 +1,50 @@
+// Counts what becomes of each load's guesses, and feeds the outcomes back to that load's throttle.
+import ./guesses { Guess, Outcome, Outcomes }
+import ./memory_map { Line }
+import ./throttle { Reach, Throttle }
+import ./trace { Trace }
+
+// A dropped guess was never issued.
+pub data Tally { issued: Int = 0, dropped: Int = 0, outcomes: Outcomes = Outcomes {} }
+
+// Both lists have an item for each site.
+pub type Ledger {
+  pub readonly tallies: List<Tally>,
+  pub readonly throttles: List<Throttle>,
+  pub trace: Trace,
+}
+
+pub fn Ledger.new(sites: Size, throttle: Throttle, take trace: Trace) -> Ledger {
+  Ledger { tallies: List.filled(sites, Tally {}), throttles: List.filled(sites, throttle), trace }
+}
+
+// Counts one run of a load, which reads this line, and returns how far it may guess ahead.
+pub inline fn Ledger.count_run(edit self, site: Size, line: Line) -> Reach {
+  if @throttles[site].count_run() is some(reach) { @trace.note(:reach_changed(reach), line, site) }
+  @throttles[site].reach
+}
+
+pub fn Ledger.drop(edit self, guess: Guess) {
+  @tallies[guess.site].dropped += 1
+  @trace.note(:guess_dropped, guess.line, guess.site)
+}
+
+pub fn Ledger.issue(edit self, guess: Guess) {
+  @tallies[guess.site].issued += 1
+  @trace.note(:guess_issued, guess.line, guess.site)
+}
+
+pub fn Ledger.settle(edit self, guess: Guess, outcome: Outcome) {
+  @count(guess, outcome)
+  if @throttles[guess.site].record(outcome) is some(reach) {
+    @trace.note(:reach_changed(reach), guess.line, guess.site)
+  }
+}
+
+// Settles a guess that's left when the run ends. That isn't its load's fault, so the reach stays.
+pub fn Ledger.write_off(edit self, guess: Guess) { @count(guess, :unused) }
+
+fn Ledger.count(edit self, guess: Guess, outcome: Outcome) {
+  @tallies[guess.site].outcomes.add(outcome)
+  @trace.note(:settled(outcome), guess.line, guess.site)
+}

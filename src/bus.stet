@@ -18,6 +18,15 @@ pub type Bus {
   pub readonly on_its_way: List<Transfer> = [],  // In order of arrival.
   pub readonly free_at: Int = 0,                 // The first cycle at which a line could start.
 }
+  // No line is asked for twice at once, whether by guesses or by a real request.
+  claim every line: Int { @requests_for(line) <= 1 }
+
+// How many requests for the line are waiting or on their way.
+spec fn Bus.requests_for(self, line: Int) -> Int {
+  Int(@waiting_real is some(real) and real == line)
+    + @waiting_guesses.count(guess => guess.line == line)
+    + @on_its_way.count(transfer => transfer.line == line)
+}
 
 pub fn Bus.new(latency: Cycles, interval: Cycles, queue_size: Size) -> Bus {
   Bus { latency, interval, queue_size }
@@ -47,6 +56,11 @@ pub type Request =
 
 // Asks for a line that the processor needs. It has to arrive before the next one is asked for.
 pub fn Bus.request(edit self, line: Line, now: Int) -> Request {
+  require @waiting_real is none
+
+  // The request is never turned away, and it only waits if its line isn't already coming.
+  claim (@waiting_real == line) == not (old @on_its_way).any(transfer => transfer.line == line)
+
   if @on_its_way.find_where(transfer => transfer.line == line) is some(at) {
     site = @on_its_way[at].guessed_by else panic("the last real request has arrived")
     @on_its_way[at].guessed_by = none
@@ -62,6 +76,9 @@ pub fn Bus.request(edit self, line: Line, now: Int) -> Request {
 pub type Offer = queued | already_requested | queue_full
 
 pub fn Bus.offer(edit self, guess: Guess, now: Int) -> Offer {
+  claim @waiting_real == old @waiting_real and @on_its_way == old @on_its_way
+  claim (result is :already_requested) == ((old self).requests_for(guess.line) > 0)
+
   is_requested = @waiting_real == guess.line
     or @waiting_guesses.any(waiting => waiting.line == guess.line)
     or @on_its_way.any(transfer => transfer.line == guess.line)
@@ -76,6 +93,13 @@ pub fn Bus.offer(edit self, guess: Guess, now: Int) -> Offer {
 // Starts the line whose turn it is, at cycle `free_at`.
 pub fn Bus.start_next(edit self) -> Transfer {
   require @has_waiting()
+
+  claim @on_its_way == old @on_its_way + [result]
+
+  // A waiting real request goes ahead of every waiting guess.
+  claim if old @waiting_real is some(line) {
+    result.line == line and result.guessed_by is none and @waiting_guesses == old @waiting_guesses
+  }
 
   arrives_at = @free_at + @latency
   transfer = if @waiting_real.take() is some(line) {

@@ -39,6 +39,10 @@ pub fn Emulator.cycles(self) -> Int { @processor.steps + @stalled }
 
 // Runs at most `max_steps` more instructions, and returns what they wrote to the output devices.
 pub fn Emulator.run(edit self, max_steps: Int) -> List<u8> {
+  // Whatever the memory unit does, the program ends up where it would have with none at all.
+  claim identical(@processor, run_alone(old @processor, max_steps).0)
+  claim result == run_alone(old @processor, max_steps).1
+
   activity = @processor.run(max_steps)
   for access in activity.accesses {
     site = @site_of[access.instruction] else panic("only a load or a store accesses memory")
@@ -48,4 +52,14 @@ pub fn Emulator.run(edit self, max_steps: Int) -> List<u8> {
   activity.output
 }
 
-pub fn Emulator.finish(edit self) { @memory.finish(@cycles()) }
+pub fn Emulator.finish(edit self) {
+  claim identical(@processor, old @processor)
+
+  @memory.finish(@cycles())
+}
+
+// For the claims above: the processor's next state and its output, with no memory unit.
+fn run_alone(take processor: Processor, max_steps: Int) -> (Processor, List<u8>) {
+  output = processor.run(max_steps).output
+  (processor, output)
+}

@@ -28,6 +28,11 @@ spec fn Bus.requests_for(self, line: Int) -> Int {
     + @on_its_way.count(transfer => transfer.line == line)
 }
 
+// How many of a load's guesses are on their way with no outcome yet.
+pub spec fn Bus.open_guesses(self, site: Int) -> Int {
+  @on_its_way.count(transfer => transfer.guessed_by is some(owner) and owner == site)
+}
+
 pub fn Bus.new(latency: Cycles, interval: Cycles, queue_size: Size) -> Bus {
   Bus { latency, interval, queue_size }
 }

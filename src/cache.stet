@@ -11,9 +11,15 @@ pub type WayCount = Int where 1 <= it <= line_count
 
 // An empty slot was used at 0, so it's filled before anything is evicted.
 data Slot { line: Line? = none, used_at: Int = 0, guessed_by: Size? = none }
+  where guessed_by is none or line is not none
 
 pub type Cache { sets: SetCount, ways: WayCount, slots: List<Slot>, uses: Int = 0 }
   where slots.size == sets * ways
+
+// How many of a load's guesses are in the cache with no outcome yet.
+pub spec fn Cache.open_guesses(self, site: Int) -> Int {
+  @slots.count(slot => slot.guessed_by is some(owner) and owner == site)
+}
 
 pub fn Cache.new(sets: SetCount, ways: WayCount) -> Cache {
   Cache { sets, ways, slots: List.filled(sets * ways, Slot {}) }
@@ -70,8 +76,19 @@ pub fn Cache.take_oldest_guess(edit self, line: Line) -> Guess? {
 }
 
 pub fn Cache.take_all_guesses(edit self) -> List<Guess> {
+  claim every site: Int {
+    @open_guesses(site) == 0
+      and result.count(guess => guess.site == site) == (old self).open_guesses(site)
+  }
+
   var taken = List<Guess>()
   for at in 0..@slots.size {
+    invariant every done in 0..at { @slots[done].guessed_by is none }
+    invariant every site: Int {
+      @open_guesses(site) + taken.count(guess => guess.site == site)
+        == (old self).open_guesses(site)
+    }
+
     if @take_guess(at) is some(guess) { taken.push(guess) }
   }
 

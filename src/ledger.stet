@@ -14,6 +14,13 @@ pub type Ledger {
   pub trace: Trace,
 }
 
+// How many of a load's guesses have been issued and not yet given an outcome.
+pub spec fn Ledger.open_guesses(self, site: Int) -> Int {
+  tally = @tallies.get(site) else return 0
+  outcomes = tally.outcomes
+  tally.issued - (outcomes.timely + outcomes.late + outcomes.unused + outcomes.harmful)
+}
+
 pub fn Ledger.new(sites: Size, throttle: Throttle, take trace: Trace) -> Ledger {
   Ledger { tallies: List.filled(sites, Tally {}), throttles: List.filled(sites, throttle), trace }
 }

@@ -56,6 +56,14 @@ pub type MemoryUnit {
   pub readonly sites: List<Site>,
   pub readonly ledger: Ledger,
 }
+  claim @is_balanced()
+
+// Each guess that a load has issued has one outcome, or else is still on the bus or in the cache.
+spec fn MemoryUnit.is_balanced(self) -> Bool {
+  every site: Int {
+    @ledger.open_guesses(site) == @bus.open_guesses(site) + @cache.open_guesses(site)
+  }
+}
 
 // `are_loads` says of each site whether it's a load.
 pub fn MemoryUnit.new(hardware: Hardware, are_loads: [Bool], take trace: Trace) -> MemoryUnit {
@@ -90,14 +98,31 @@ pub fn MemoryUnit.access(edit self, site: Size, address: RamAddress, now: Int) -
 
 // Ends the run at cycle `now`. Nothing will ask for the guesses that are left.
 pub fn MemoryUnit.finish(edit self, now: Int) {
+  // Each load's outcomes add up to the guesses that it issued.
+  claim every site: Int { @ledger.open_guesses(site) == 0 }
+
   @catch_up(now)
-  for guess in @bus.take_waiting_guesses() { @ledger.drop(guess) }
+  for guess in @bus.take_waiting_guesses() {
+    invariant @is_balanced()
+
+    @ledger.drop(guess)
+  }
+
   while not @bus.on_its_way.is_empty() {
+    invariant @is_balanced()
+
     transfer = @bus.take_arrival()
     if transfer.guessed_by is some(site) { @ledger.write_off(Guess { line: transfer.line, site }) }
   }
 
-  for guess in @cache.take_all_guesses() { @ledger.write_off(guess) }
+  unused = @cache.take_all_guesses()
+  for at, guess in unused {
+    invariant every site: Int {
+      @ledger.open_guesses(site) == unused[at..].count(left => left.site == site)
+    }
+
+    @ledger.write_off(guess)
+  }
 }
 
 // With no guesses the bus is always free by the next miss, since the interval is within the

@@ -33,6 +33,9 @@ pub data Costs {
 }
 
 fn Costs.add(edit self, stall: Int, plain_stall: Int) {
+  claim @stalled + @saved - @lost_to_crowding - @lost_to_bus
+    == old (@stalled + @saved - @lost_to_crowding - @lost_to_bus) + plain_stall
+
   @misses += Int(stall > 0)
   @plain_misses += Int(plain_stall > 0)
   @stalled += stall

@@ -57,6 +57,8 @@ pub Damaged is Shown {
 }
 
 pub fn decode(bytes: [u8]) -> Program fails Damaged {
+  claim never panics
+
   if not bytes.starts_with(magic) { fail :not_a_program }
   var reader = cursor.new(bytes), routines = List<Routine>()
   {

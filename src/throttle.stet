@@ -29,6 +29,11 @@ pub type Throttle {
   pause_left: Size = 0,
   next_pause: Size = shortest_pause,
 }
+  claim @reach <= @max_reach
+
+  // A load that has stopped guessing is always due to try again, unless guessing is off.
+  claim (@pause_left > 0) == (@reach == 0 and @max_reach > 0)
+  claim @next_pause > 0
 
 // A fixed throttle stays at `max_reach`, whatever happens.
 pub fn Throttle.new(max_reach: Reach, is_fixed: Bool) -> Throttle {
@@ -48,6 +53,11 @@ pub fn Throttle.count_run(edit self) -> Reach? {
 
 // Returns the new reach, if it has changed.
 pub fn Throttle.record(edit self, outcome: Outcome) -> Reach? {
+  // If this is the last outcome of 16, and a quarter of them did harm, the reach is halved.
+  claim if not @is_fixed and old @to_skip == 0 and old @recent.total() == 15 {
+    if old @recent.harmful + Int(outcome is :harmful) >= 4 { @reach == old @reach / 2 }
+  }
+
   if @is_fixed or @reach == 0 { return none }
   if @to_skip > 0 {
     @to_skip -= 1
@@ -70,6 +80,8 @@ pub fn Throttle.record(edit self, outcome: Outcome) -> Reach? {
 // The next few guesses had too little head start to show whether the new reach is enough. If their
 // outcomes counted, the reach would double once too often.
 fn Throttle.reach_further(edit self) {
+  require @reach > 0
+
   further = min(2 * @reach, @max_reach)
   if further > @reach { @to_skip = further }
   @reach = further
@@ -77,6 +89,8 @@ fn Throttle.reach_further(edit self) {
 }
 
 fn Throttle.back_off(edit self) {
+  require @reach > 0
+
   @back_offs += 1
   @reach /= 2
   if @reach > 0 { return }

@@ -23,3 +23,15 @@ expect_text err 'no such file or folder'
 
 expect_exit 0 "$PROGRAM" --help
 expect_text out usage
+
+cat > greet.asm <<'SOURCE'
+main:
+  load r1, [input]
+  store r1, [print]
+  load r1, [0x2000000]
+SOURCE
+expect_exit 0 "$PROGRAM" assemble greet.asm -o greet.bin
+printf A | expect_exit 1 "$PROGRAM" run greet.bin --input -
+[ "$(head -n 1 out)" = 65 ]
+expect_text out 'Guesses made by each load'
+expect_text err "fault at main+2: there's nothing to read at 0x2000000"

@@ -1,0 +1,53 @@
+#!/bin/sh
+# Runs large inputs through the built program, $PROGRAM. It runs in an empty folder.
+set -eu
+
+# In every row of the guesses' table, the four outcomes have to add up to the guesses issued.
+expect_balanced() {
+  tr -d , < "$1" | awk -v loads="$2" '
+    /^load / { inside = 1; next }
+    /^$/ { inside = 0 }
+    inside { rows += 1; if ($2 != $3 + $4 + $5 + $6) wrong = 1 }
+    END { exit wrong || rows != loads }'
+}
+
+# Writes every word of RAM, and then adds them all up.
+cat > all_of_ram.asm <<'SOURCE'
+fill:
+  set r3, input
+.next:
+  store r2, [r2]
+  add r2, r2, 4
+  blt r2, r3, .next
+sum:
+  set r2, 0
+.next:
+  load r4, [r2]
+  add r1, r1, r4
+  add r2, r2, 4
+  blt r2, r3, .next
+  store r1, [print]
+  halt
+SOURCE
+
+# The sum of 0, 4, 8... up to 2^24 is 2^45 - 2^23, which wraps to 2^32 - 2^23.
+for options in '' '--reach 0' '--sets 262144 --ways 1' '--sets 1 --ways 1 --fixed' \
+  '--latency 1000000 --interval 1000000' '--latency 1000000 --interval 1 --reach 256 --queue 256'
+do
+  "$PROGRAM" run all_of_ram.asm $options > out
+  [ "$(head -n 1 out)" = 4286578688 ]
+  expect_balanced out 1
+done
+
+# A program with 100,000 loads, each of which runs four times with a stride.
+awk 'BEGIN {
+  print "main: set r2, 256\n.again:"
+  for (n = 0; n < 100000; n++) print "load r3, [r1 + " n * 128 "]"
+  print "add r1, r1, 64\nblt r1, r2, .again\nhalt"
+}' > many_loads.asm
+"$PROGRAM" assemble many_loads.asm -o many_loads.bin
+"$PROGRAM" run many_loads.bin > out
+expect_balanced out 100000
+"$PROGRAM" list many_loads.bin > listed.asm
+"$PROGRAM" assemble listed.asm -o listed.bin
+cmp many_loads.bin listed.bin

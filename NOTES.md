@@ -13,3 +13,23 @@
 5. A line that's already on its way isn't requested again.
 6. A load whose guesses crowd out useful data backs off.
 7. The cycles reported for "without guesses" are what the program really takes with guessing off.
+
+## Other rules that a user would notice
+- Only loads guess. A store fetches its line as a load does, and can use a load's guess.
+- Fetching instructions, using a device and writing back an evicted line take no extra cycles and no bandwidth.
+- A routine's cycles leave out those of the routines that it calls.
+- A load that reads the same address twice in a row learns nothing from the second time.
+- If several patterns fit, the one that has held for the most differences wins, and then the shortest.
+- A load follows its pattern at most 8 differences further each time that it runs, so a short stride takes a while to get to its full reach.
+- A line that's cached, waiting, on its way or outside RAM isn't guessed, and isn't counted as dropped.
+- A guess is dropped if the queue is full, if a real request wants its line while it's waiting, or if the run ends first.
+- A real request wins the bus even in the cycle that it's made. It can't interrupt a guess that has started.
+- One harmful guess can cost several misses, and it stays in the cache.
+- After a load's reach grows to N, its next N outcomes are left out of its review.
+- A pause lasts for 256 runs of the load, and doubles with each pause up to 16,384, until a review doesn't back off. The load starts again with a reach of 1.
+- Guesses that are left when the run ends don't change any reach.
+- A program that faults or is stopped still gets its report. The instruction that faulted isn't counted.
+- Dividing by zero, an unaligned word, using a device the wrong way round and running past the last instruction are faults. A shift uses the low 5 bits of its count.
+- A program that never halts runs until it's interrupted, with no report, unless `--max-steps` is given.
+- `run` and `list` read a file as source if its name ends in `.asm`, and otherwise as a byte program.
+- A constant can only use names that are defined above it.

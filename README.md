@@ -1,3 +1,102 @@
 # fetchahead
 
-Runs byte programs on an invented processor, and reports what its prefetcher's guesses did for each load.
+Shows why guessing future memory reads speeds up one routine and slows another. It runs a byte program on an invented processor whose prefetcher learns each load's strides and repeating patterns. For every load, it reports how many guesses were timely, late, unused or harmful.
+
+    stet build -o fetchahead
+    ./fetchahead run examples/two_routines.asm
+
+The program's own output comes first, and then the report, which begins:
+
+    4294836224
+    193814784
+
+    Cycles in each routine
+    routine    instructions  no guesses  - saved  + crowding  + bus   = cycles  change
+    main                  6           6        0           0      0          6      0%
+    fill            196,611     606,211        0           0      0    606,211      0%
+    sum_array       262,148     671,748  409,452           0      0    262,296  -61.0%
+    look_up          74,004     318,904        0       4,100      1    323,005   +1.3%
+    (all)           532,769   1,596,869  409,452       4,100      1  1,191,518  -25.4%
+
+    Guesses made by each load
+    load         issued  timely  late  unused  harmful  dropped  reach  back-offs  pattern
+    sum_array+3   4,099   4,094     1       4        0        0      4          0  +4
+    look_up+8       103       0     0      62       41        0      0          4  +64
+    look_up+17        0       0     0       0        0        0      2          0  none
+
+Guessing takes 61% off `sum_array`. In `look_up`, the load at `look_up+8` sees a stride that ends as soon as it's learned, and its guesses push out the table that `look_up+17` reads. It backs off, so the routine loses only 1.3%. With `--fixed` it can't back off, and the routine loses 56.5%.
+
+    ./fetchahead run examples/two_routines.asm --fixed
+    ./fetchahead run examples/two_routines.asm --trace 40 --trace-from 880000
+    ./fetchahead assemble examples/patterns.asm -o patterns.bin
+    ./fetchahead list patterns.bin
+    echo A | ./fetchahead run patterns.bin --input - --latency 200 --interval 40
+
+`run --help` lists the options. The exit code is 0 if the program halts, 1 if it faults or reaches `--max-steps`, 2 for a bad file or option, and 3 if output can't be written.
+
+## Reading the report
+A load is named by its place in its routine, counting from 0. Each issued guess gets whichever of these outcomes happens first:
+
+| Outcome | Meaning |
+|-|-|
+| timely | Its line had arrived when a load or a store asked for it. |
+| late | Its line was still on its way then. |
+| harmful | It was the oldest guess with no outcome in a cache set, when the program missed a line of that set that it would have hit with no guessing. |
+| unused | It was evicted first, or the run ended. |
+
+A *dropped* guess never reached the bus. *Reach* and *pattern* are as they stood when the run ended.
+
+A second cache that never guesses runs beside the real one, and gives the *no guesses* columns. Three more columns account for the whole difference in cycles, for each routine and for each load and store:
+
+| Column | Cycles that were |
+|-|-|
+| saved | saved where a miss became a hit, or a shorter miss |
+| crowding | lost where a hit became a miss |
+| bus | lost where a miss took longer, since a guess had just taken the bus |
+
+## The memory unit
+- **Time.** An instruction takes one cycle, and a load or a store that misses stalls until its line arrives.
+- **The cache** has `--sets` (64) sets of `--ways` (4) lines of 64 bytes, and evicts the least recently used.
+- **The bus** starts at most one line every `--interval` (10) cycles, which arrives `--latency` (100) cycles later. Up to `--queue` (16) guesses wait for it in order, behind any real request.
+- **Learning.** Each load remembers the last 16 differences between its addresses. Once a run of 1 to 16 differences has come twice in a row, the load follows it ahead, and guesses the lines that it crosses, until the pattern breaks.
+- **Reach** is how many lines ahead a load guesses. It starts at 2, and is reviewed after every 16 outcomes. It's halved if 4 were harmful or fewer than 8 were used. Otherwise it's doubled, up to `--reach` (16), if 12 were used and more were late than harmful. At 0 the load pauses, and later tries again.
+
+## Writing programs
+There are 16 registers of 32 bits. `r0` is always 0, and `call` leaves its return address in `r15`. Arithmetic is unsigned, and wraps.
+
+| Instruction | What it does |
+|-|-|
+| `set a, value` | Sets register a. |
+| `add a, b, value` | a = b + value. Likewise `sub mul div rem and or xor shl shr`. |
+| `load a, [address]`, `store a, [address]` | Moves an aligned little-endian word. `loadb` and `storeb` move a byte. |
+| `beq a, b, label` | Jumps if a = b. Likewise `bne blt bge`. |
+| `jump label`, `call label`, `ret`, `halt` | |
+
+A value is a sum of numbers, names and at most one register, such as `r2 + table - 0x40`. An address may have two registers. `name = 64` defines a constant, `name:` begins a routine, `.name:` is a label inside one, and `;` begins a comment. The program starts at its first instruction. src/program.stet describes its bytes.
+
+Code is kept apart from the 16 MiB of RAM, which starts as zeros. Three uncached devices follow RAM, and any other address faults:
+
+| Name | Address | What it does |
+|-|-|-|
+| `input` | 0x1000000 | A load takes the next byte of `--input`, or -1 at its end. |
+| `output` | 0x1000004 | A store writes a byte. |
+| `print` | 0x1000008 | A store writes a decimal number and a newline. |
+
+With the default hardware it runs about 75 to 500 million instructions a second. Ways and lines in flight are searched one by one, so thousands of either make it much slower.
+
+## What's proved, and what's tested
+Proved, for any run in which the emulator itself doesn't crash:
+- Whatever the memory unit does, the registers, RAM, input position, faults and output are those of the processor running alone. So no guess faults, touches a device or changes a result.
+- The bus never starts a guess while a real request is waiting.
+- No line has two requests at once, whether they're waiting or on their way.
+- When a run ends, each load's four outcomes add up to the guesses that it issued.
+- If at least 4 of the 16 outcomes in a review are harmful, the reach is halved, unless it's fixed. A reach never passes its limit.
+
+It's also proved that no file can crash the reader of byte programs.
+
+Only tested:
+- Which outcome each guess gets, every stall, what's learned, which outcomes go into a review, and the rest of the reach's rules. They're compared with a plain model that ticks through every cycle.
+- That the *no guesses* numbers match a real run with `--reach 0`.
+- The instructions, the assembler and the printed report.
+
+Indexes and counters in the rest of the program are checked as it runs.

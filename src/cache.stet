@@ -83,7 +83,6 @@ pub fn Cache.take_all_guesses(edit self) -> List<Guess> {
 
   var taken = List<Guess>()
   for at in 0..@slots.size {
-    invariant every done in 0..at { @slots[done].guessed_by is none }
     invariant every site: Int {
       @open_guesses(site) + taken.count(guess => guess.site == site)
         == (old self).open_guesses(site)

@@ -2,6 +2,7 @@ import random
 import ./guesses { Outcomes }
 import ./ledger { Tally }
 import ./model { Model }
+import ./trace { Event }
 import ./workloads
 
 const roomy = Hardware { sets: 1, ways: 8, latency: 100, interval: 10, queue_size: 4, max_reach: 1 }
@@ -132,10 +133,15 @@ fn tally_of(history: [Text]) -> Tally {
   Tally { issued, dropped: history.count(name => name == "dropped"), outcomes }
 }
 
+fn note_of(event: Event) -> model.Note {
+  site = event.site.map(number => Int(number))
+  model.Note { cycle: event.cycle, line: event.line, site, text: event.happening.description() }
+}
+
 fn compare_with_model(seed: Int, accesses: Size) {
   var rng = random.new(seed)
   hardware = workloads.hardware(edit rng)
-  var unit = MemoryUnit(hardware, workloads.are_loads, Trace(0))
+  var unit = MemoryUnit(hardware, workloads.are_loads, Trace(1_000_000))
   var plain = model_of(hardware)
   var now = 0
   for touch in workloads.touches(edit rng, accesses) {
@@ -150,10 +156,17 @@ fn compare_with_model(seed: Int, accesses: Size) {
   for site, load in plain.loads {
     expect unit.ledger.tallies[site] == tally_of(load.history)
     expect unit.ledger.throttles[site].reach == load.reach
+    expect unit.ledger.throttles[site].back_offs == load.back_offs
+    expect unit.sites[site].predictor.pattern().map(difference => Int(difference)) == load.pattern()
   }
+
+  expect unit.ledger.trace.events.size == plain.notes.size
+  for at, event in unit.ledger.trace.events { expect note_of(event) == plain.notes[at] }
 }
 
-test "every stall, outcome and reach matches a model that ticks through each cycle" (seed: Int) {
+test "every stall, outcome, reach and event matches a model that ticks through each cycle" (
+  seed: Int,
+) {
   set_time_limit(120s)
   compare_with_model(seed, accesses: 300)
 }

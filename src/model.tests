@@ -11,8 +11,12 @@ pub data Settings {
   is_fixed: Bool,
 }
 
-// `owner` is the load whose guess this is, for as long as that has no outcome.
-data Entry { line: Int, owner: Int? = none, due: Int = 0 }
+// `owner` is the load whose guess this is, for as long as that has no outcome. `way` is its
+// place in its set, which only decides the order of the guesses that are left at the end.
+data Entry { line: Int, owner: Int? = none, due: Int = 0, way: Int = 0 }
+
+// A line of the trace, in the words that the user reads.
+pub data Note { cycle: Int, line: Int, site: Int?, text: Text }
 
 pub data Load {
   addresses: List<Int> = [],
@@ -23,6 +27,7 @@ pub data Load {
   skip: Int = 0,
   pause: Int = 0,
   pauses_in_a_row: Int = 0,
+  back_offs: Int = 0,
   history: List<Text> = [],  // "issued", "dropped", or an outcome, for each time that it happened.
 }
 
@@ -34,8 +39,9 @@ pub type Model {
   queue: List<Entry> = [],
   flying: List<Entry> = [],
   last_start: Int? = none,
-  now: Int = 0,
+  pub readonly now: Int = 0,
   pub readonly loads: List<Load>,
+  pub readonly notes: List<Note> = [],
 }
 
 pub fn Model.new(settings: Settings, sites: Size) -> Model {
@@ -48,6 +54,17 @@ pub fn Model.new(settings: Settings, sites: Size) -> Model {
   }
 }
 
+fn Model.note(edit self, line: Int, site: Int?, text: Str) {
+  @notes.push(Note { cycle: @now, line, site, text })
+}
+
+// Adds to the history of the entry's owner, if it has one, and to the trace.
+fn Model.record(edit self, entry: Entry, name: Str) {
+  owner = entry.owner else return
+  @loads[owner].history.push(name)
+  @note(entry.line, owner, "guess is {name}")
+}
+
 // Ends this cycle, in which a line may start, and begins the next, in which one may arrive.
 pub fn Model.tick(edit self) {
   if @last_start is none or @now - (@last_start else 0) >= @settings.interval { @start() }
@@ -56,16 +73,22 @@ pub fn Model.tick(edit self) {
 
   entry = @flying.remove(0)
   set = entry.line % @settings.sets
-  @cache[set].push(entry)
-  if @cache[set].size > @settings.ways {
-    if @cache[set].remove(0).owner is some(owner) { @settle(owner, "unused") }
+  @note(entry.line, entry.owner, "line arrives")
+  var way = @cache[set].size
+  if way == @settings.ways {
+    evicted = @cache[set].remove(0)
+    way = evicted.way
+    @settle(evicted, "unused")
   }
+
+  @cache[set].push(Entry { ..entry, way })
 }
 
 fn Model.start(edit self) {
   if @real is none and @queue.is_empty() { return }
   entry = if @real.take() is some(line) { Entry { line } } else { @queue.remove(0) }
-  if entry.owner is some(owner) { @loads[owner].history.push("issued") }
+  if entry.owner is none { @note(entry.line, none, "real request starts") }
+  @record(entry, "issued")
   @flying.push(Entry { ..entry, due: @now + @settings.latency })
   @last_start = @now
 }
@@ -81,11 +104,14 @@ pub fn Model.access(edit self, site: Int, is_load: Bool, address: Int) -> Int {
     copy (@plain[set].filter(other => other != line) + [line]).last_items(@settings.ways)
 
   if @cache[set].find_where(e => e.line == line) is some(at) {
-    if @cache[set].remove(at).owner is some(owner) { @settle(owner, "timely") }
-    @cache[set].push(Entry { line })
+    entry = @cache[set].remove(at)
+    @settle(entry, "timely")
+    @cache[set].push(Entry { line, way: entry.way })
   } else {
+    @note(line, site, if was_plain_hit { "miss, crowded out by guesses" } else { "miss" })
     if was_plain_hit and @cache[set].find_where(e => e.owner is not none) is some(at) {
-      if @cache[set][at].owner.take() is some(owner) { @settle(owner, "harmful") }
+      @settle(@cache[set][at], "harmful")
+      @cache[set][at].owner = none
     }
 
     @ask_for(line)
@@ -99,25 +125,28 @@ pub fn Model.access(edit self, site: Int, is_load: Bool, address: Int) -> Int {
 
 fn Model.ask_for(edit self, line: Int) {
   if @flying.find_where(e => e.line == line) is some(at) {
-    if @flying[at].owner.take() is some(owner) { @settle(owner, "late") }
+    @settle(@flying[at], "late")
+    @flying[at].owner = none
     return
   }
 
   @real = line
-  if @queue.find_where(e => e.line == line) is some(at) {
-    if @queue.remove(at).owner is some(owner) { @loads[owner].history.push("dropped") }
-  }
+  at = @queue.find_where(e => e.line == line) else return
+  replaced = @queue.remove(at)
+  @record(replaced, "dropped")
 }
 
 fn Model.predict(edit self, site: Int, address: Int) {
+  if @loads[site].pause == 1 { @note(address / 64, site, "reach becomes 1") }
   for guessed in @loads[site].predict(address) {
     if not 0 <= guessed < 1 << 24 { continue }
     line = guessed / 64
     if @holds(line) or @real == line or (@queue + @flying).any(e => e.line == line) { continue }
     if @queue.size < @settings.queue_size {
       @queue.push(Entry { line, owner: site })
+      @note(line, site, "guess waits for the bus")
     } else {
-      @loads[site].history.push("dropped")
+      @record(Entry { line, owner: site }, "dropped")
     }
   }
 }
@@ -167,9 +196,23 @@ fn Load.predict(edit self, address: Int) -> List<Int> {
   guessed
 }
 
-fn Model.settle(edit self, owner: Int, outcome: Str) {
+// The differences that the load expects next, which are those of its last period.
+pub fn Load.pattern(self) -> List<Int> {
+  first = @addresses.size - @period
+  List.filled_by(@period, at => @addresses[first + at] - @addresses[first + at - 1])
+}
+
+fn Model.settle(edit self, entry: Entry, outcome: Str) {
+  owner = entry.owner else return
+  @record(entry, outcome)
+  before = @loads[owner].reach
+  @adapt(owner, outcome)
+  after = @loads[owner].reach
+  if after != before { @note(entry.line, owner, "reach becomes {after}") }
+}
+
+fn Model.adapt(edit self, owner: Int, outcome: Str) {
   edit load = @loads[owner]
-  load.history.push(outcome)
   if @settings.is_fixed or load.reach == 0 { return }
   load.recent.push(outcome)
   if load.recent.size < load.skip + 16 { return }
@@ -181,6 +224,7 @@ fn Model.settle(edit self, owner: Int, outcome: Str) {
   useful = late + recent.count(name => name == "timely")
   if harmful >= 4 or useful < 8 {
     load.reach /= 2
+    load.back_offs += 1
     if load.reach == 0 {
       load.pause = 256 << min(load.pauses_in_a_row, 6)
       load.pauses_in_a_row += 1
@@ -197,11 +241,8 @@ fn Model.settle(edit self, owner: Int, outcome: Str) {
 }
 
 pub fn Model.finish(edit self) {
-  for entry in @queue {
-    if entry.owner is some(owner) { @loads[owner].history.push("dropped") }
-  }
-
-  for entry in @flying + @cache.flat_map(set => set) {
-    if entry.owner is some(owner) { @loads[owner].history.push("unused") }
+  for entry in copy @queue { @record(entry, "dropped") }
+  for entry in @flying + @cache.flat_map(set => set.sorted_by(e => e.way)) {
+    @record(entry, "unused")
   }
 }

@@ -1,4 +1,7 @@
+import random
 import ./assembler
+import ./instructions
+import ./plain_processor { Operation, PlainProcessor }
 
 fn processor_for(body: Str, input: Str = "") -> Processor {
   Processor(assembler.assemble("main:\n{body}").code(), input.bytes)
@@ -75,4 +78,60 @@ test "accesses to RAM are listed, and those to devices aren't" {
     Access { step: 5, instruction: 5, address: 65 },
   ]
   expect processor.steps == 7
+}
+
+const edge_numbers = [0, 1, -1, 4, 7, 31, 32, 33, 0x1ff, 0x7fff_ffff, 0x8000_0000, 0x1234_5678]
+const edge_addresses = [0, 1, 4, 7, 0xff_fffc, 0xff_ffff, 0x100_0000, 0x100_0004, 0x100_0008, -4]
+
+// With so few registers, an instruction often reads what another wrote.
+fn random_operation(edit rng: random.Rng, code_size: Int) -> Operation {
+  registers = [0, 1, 2, 15]
+  opcode = instructions.Opcode.all[rng.below(instructions.Opcode.all.size)]
+  mnemonic: Text = opcode.mnemonic
+  (a, b, c) = (registers[rng.below(4)], registers[rng.below(4)], registers[rng.below(4)])
+  number = edge_numbers[rng.below(edge_numbers.size)]
+  address = edge_addresses[rng.below(edge_addresses.size)]
+  match opcode.form {
+    :branch | :target => Operation { mnemonic, a, b, number: rng.below(code_size + 2) }
+    :memory if rng.below(4) > 0 => Operation { mnemonic, a, number: address }
+    else => Operation { mnemonic, a, b, c, number }
+  }
+}
+
+// Takes one step on both. A fault has to leave everything as it was.
+fn expect_same_step(edit real: Processor, edit plain: PlainProcessor) {
+  (step, instruction, written) = (real.steps, plain.counter, plain.output.size)
+  var message: Text? = none
+  used = plain.step() catch fault {
+    message = fault.message
+    none
+  }
+
+  activity = real.run(1)
+  expect message == if real.status is :faulted(fault) { fault.description() } else { none }
+  expect (real.status is :halted) == plain.is_halted and real.counter == plain.counter
+  expect real.steps == step + Int(message is none)
+  expect real.registers.map(value => Int(value)) == plain.registers
+  expect activity.output == plain.output[written..]
+  expect activity.accesses.first() == used.map(address => Access { step, instruction, address })
+  expect activity.accesses.size <= 1
+  for address, byte in plain.ram { expect real.ram[address] == byte }
+}
+
+test "every instruction does what it does on a plain processor" (seed: Int) {
+  set_time_limit(120s)
+  var rng = random.new(seed), code = List<Operation>()
+  for _ in 0..60 { code.push(random_operation(edit rng, code_size: 60)) }
+  var real = processor_for(code.map(operation => operation.source()).join("\n"), input: "Aÿ")
+  var plain = PlainProcessor { code, input: copy "Aÿ".bytes }
+  for _ in 0..400 {
+    expect_same_step(edit real, edit plain)
+
+    // Random code soon stops or goes round in circles, so both are sent on from somewhere else.
+    if real.status is not :running or rng.below(8) == 0 {
+      (real.status, plain.is_halted) = (:running, false)
+      real.counter = rng.below(code.size)
+      plain.counter = real.counter
+    }
+  }
 }

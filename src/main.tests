@@ -1,5 +1,10 @@
 // These tests run the real main on a simulated machine.
+import random
 import server/scenarios { CommandResult, read_file_bytes, run_command, start_command, write_file }
+import ./model { Settings }
+import ./plain_processor
+import ./plain_run
+import ./workloads { pick }
 
 fn with_tool(scene: fn()) { scenarios.run(main, autostart: false, scene) }
 
@@ -177,5 +182,107 @@ test "hardware that makes no sense is refused" with scenarios {
     )
     ended = run_command("run a.asm {options}")
     expect ended.exit_code == 2 and ended.stdout == "" and ended.stderr.contains(message)
+  })
+}
+
+// Either adds the option to the command with one of the choices, or leaves it at README's default.
+fn option(
+  edit rng: random.Rng,
+  edit command: Text,
+  name: Str,
+  default: Int,
+  choices: [Int],
+) -> Int {
+  if rng.below(5) == 0 { return default }
+  value = pick(edit rng, choices)
+  command.add(" {name} {value}")
+  value
+}
+
+fn random_options(edit rng: random.Rng, edit command: Text) -> plain_run.Options {
+  interval = option(edit rng, edit command, "--interval", default: 10, [1, 3, 7, 25])
+  settings = Settings {
+    sets: option(edit rng, edit command, "--sets", default: 64, [1, 2, 4, 8]),
+    ways: option(edit rng, edit command, "--ways", default: 4, [1, 2, 3]),
+    latency: option(edit rng, edit command, "--latency", default: 100, [interval, interval + 20]),
+    interval,
+    queue_size: option(edit rng, edit command, "--queue", default: 16, [0, 1, 4, 30]),
+    max_reach: option(edit rng, edit command, "--reach", default: 16, [0, 1, 3, 8, 40]),
+    is_fixed: rng.below(4) == 0,
+  }
+
+  if settings.is_fixed { command.add(" --fixed") }
+  max_steps: Int? = if rng.below(4) == 0 { 1 + rng.below(1500) } else { none }
+  if max_steps is some(steps) { command.add(" --max-steps {steps}") }
+  trace = option(edit rng, edit command, "--trace", default: 0, [1, 50, 400])
+  trace_from = option(edit rng, edit command, "--trace-from", default: 0, [1, 500, 3000])
+  plain_run.Options { settings, max_steps, trace, trace_from }
+}
+
+// Columns are at least two spaces apart.
+fn cells_of(line: Str) -> List<Text> {
+  line.split_text("  ").filter(cell => not cell.is_empty()).map(cell => "{cell.trim()}")
+}
+
+// Runs a random program with random options, and returns the cells of its report.
+fn compare_with_plain_run(seed: Int) -> List<List<Text>> {
+  var rng = random.new(seed), command = "run a.asm --input -"
+  routines = workloads.routines(edit rng)
+  expected = plain_run.expected(routines, "!", random_options(edit rng, edit command))
+  write_file("a.asm", plain_processor.source_of(routines))
+  ended = run_command(command, input: "!")
+
+  expect ended.exit_code == Int(expected.complaint is not none)
+  expect ended.stderr == (expected.complaint.map(text => "fetchahead: {text}\n") else "")
+
+  (output, report) = ended.stdout.cut_text("Cycles in each routine")
+  expect output.bytes.trim_end() == expected.output.trim_end()
+  rows = "Cycles in each routine{report else ""}".lines().map(cells_of)
+  for at, row in expected.report { expect rows.get(at) == row }
+  expect rows.size == expected.report.size
+  rows
+}
+
+test "all that a run prints matches a plain model, whatever the options" (seed: Int)
+    with scenarios {
+  set_time_limit(120s)
+  with_tool(() => _ = compare_with_plain_run(seed))
+}
+
+// A column that was always 0 in those runs could be wrong unnoticed.
+test "the compared runs have something in every column, and every kind of event" with scenarios {
+  set_time_limit(120s)
+  with_tool(() => {
+    var rows = List<List<Text>>()
+    for seed in 0..30 { rows += compare_with_plain_run(seed) }
+
+    routines = rows.filter(row => row.size == 8 and row[0].starts_with("walk") and row[7].has('%'))
+    loads = rows.filter(row => row.size == 10 and row[0].starts_with("walk"))
+    accesses = rows.filter(row => row.size == 8 and row[0].has('+'))
+    for body in [routines, loads, accesses] {
+      for column in 1..body[0].size {
+        expect body.any(row => row[column] != "0")
+        for other in 0..column { expect body.any(row => row[column] != row[other]) }
+      }
+    }
+
+    expect routines.any(row => row[7].starts_with("+")) and routines.any(row => row[7].has('-'))
+    expect loads.any(row => row[9].words().count() == 3)
+    events = [
+      "miss",
+      "miss, crowded out by guesses",
+      "real request starts",
+      "guess waits for the bus",
+      "guess is dropped",
+      "guess is issued",
+      "line arrives",
+      "guess is timely",
+      "guess is late",
+      "guess is unused",
+      "guess is harmful",
+      "reach becomes 0",
+      "reach becomes 4",
+    ]
+    for event in events { expect rows.any(row => row.last() == event) }
   })
 }

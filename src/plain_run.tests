@@ -1,0 +1,143 @@
+// Works out all that `run` should print, from the plain processor and the model alone. The "no
+// guesses" columns come from really running the program a second time, with guessing off.
+import ./model { Model, Settings }
+import ./plain_processor { Operation, PlainProcessor, Routine }
+
+pub data Options { settings: Settings, max_steps: Int?, trace: Int, trace_from: Int }
+
+// `report` has the cells of each line, without the empty ones.
+pub data Expected { output: List<u8>, report: List<List<Text>>, complaint: Text? }
+
+// The model's sites are the instructions' own numbers. `stalls` has each instruction's stall for
+// each time that it finished.
+data Run { processor: PlainProcessor, memory: Model, stalls: List<List<Int>>, fault: Text? = none }
+
+fn simulate_run(code: [Operation], input: [u8], settings: Settings, max_steps: Int?) -> Run {
+  var run = Run {
+    processor: PlainProcessor { code, input },
+    memory: Model(settings, code.size),
+    stalls: List.filled(code.size, List<Int>()),
+  }
+
+  var steps = 0
+  while not run.processor.is_halted and max_steps != steps {
+    at = run.processor.counter
+    used = run.processor.step() catch fault {
+      run.fault = fault.message
+      break
+    }
+
+    stall = if used is some(address) {
+      run.memory.access(at, code[at].is_load(), address)
+    } else {
+      0
+    }
+
+    run.stalls[at].push(stall)
+    run.memory.tick()
+    steps += 1
+  }
+
+  run.memory.finish()
+  run
+}
+
+// One run of an instruction: its stall, and its stall with guessing off.
+data Stall { real: Int, plain: Int }
+
+fn saved(stalls: [Stall]) -> Int { stalls.sum(stall => max(stall.plain - stall.real, 0)) }
+fn crowding(stalls: [Stall]) -> Int { stalls.filter(stall => stall.plain == 0).sum(s => s.real) }
+
+fn bus(stalls: [Stall]) -> Int {
+  stalls.filter(stall => stall.plain > 0).sum(stall => max(stall.real - stall.plain, 0))
+}
+
+fn cells(counts: [Int]) -> List<Text> { counts.map(count => count.with_commas()) }
+fn words(line: Str) -> List<Text> { line.split('|').map(word => "{word}") }
+
+fn routine_row(name: Str, stalls: [Stall]) -> List<Text> {
+  before = stalls.sum(stall => 1 + stall.plain)
+  after = stalls.sum(stall => 1 + stall.real)
+  percent = (100.0 * F64(after - before) / F64(before)).to_fixed(1)
+  change = if after == before {
+    "0%"
+  } else if after > before {
+    "+{percent}%"
+  } else {
+    "{percent}%"
+  }
+
+  counts = [stalls.size, before, saved(stalls), crowding(stalls), bus(stalls), after]
+  words(name) + cells(counts) + words(change)
+}
+
+fn guess_row(place: Str, load: model.Load) -> List<Text> {
+  columns = words("issued|timely|late|unused|harmful|dropped")
+  counts = columns.map(column => load.history.count(name => name == column))
+  steps = load.pattern().map(step => if step > 0 { "+{step}" } else { "{step}" })
+  pattern = if steps.is_empty() { "none" } else { steps.join(" ") }
+  words(place) + cells(counts) + cells([load.reach, load.back_offs]) + words(pattern)
+}
+
+fn access_row(place: Str, operation: Operation, stalls: [Stall]) -> List<Text> {
+  misses = stalls.count(stall => stall.real > 0)
+  plain_misses = stalls.count(stall => stall.plain > 0)
+  counts = [stalls.size, misses, plain_misses, saved(stalls), crowding(stalls), bus(stalls)]
+  words("{place}|{operation.source()}") + cells(counts)
+}
+
+fn event_row(note: model.Note, places: [Text]) -> List<Text> {
+  place = if note.site is some(site) { "{places[site]}|" } else { "" }
+  cells([note.cycle]) + words("0x{(note.line * 64).hex(6)}|{place}{note.text}")
+}
+
+fn complaint(run: Run, places: [Text]) -> Text? {
+  if run.processor.is_halted { return none }
+  place = places.get(run.processor.counter) else "instruction {run.processor.counter}"
+  fault = run.fault else return "stopped at {place} by --max-steps"
+  "fault at {place}: {fault}"
+}
+
+pub fn expected(routines: [Routine], input: [u8], options: Options) -> Expected {
+  code = routines.flat_map(routine => routine.code)
+  run = simulate_run(code, input, options.settings, options.max_steps)
+  off = simulate_run(code, input, Settings { ..options.settings, max_reach: 0 }, options.max_steps)
+  stalls = List.filled_by(code.size, at => {
+    List.filled_by(run.stalls[at].size, n => Stall {
+      real: run.stalls[at][n],
+      plain: off.stalls[at][n],
+    })
+  })
+
+  var report: List<List<Text>> = [words("Cycles in each routine")], places = List<Text>()
+  report.push(words("routine|instructions|no guesses|- saved|+ crowding|+ bus|= cycles|change"))
+  for routine in routines {
+    own = stalls[places.size..places.size + routine.code.size]
+    report.push(routine_row(routine.name, own.flat_map(of_one => of_one)))
+    for offset in 0..routine.code.size { places.push("{routine.name}+{offset}") }
+  }
+
+  report.push(routine_row("(all)", stalls.flat_map(of_one => of_one)))
+
+  report += [[], words("Guesses made by each load")]
+  report.push(words("load|issued|timely|late|unused|harmful|dropped|reach|back-offs|pattern"))
+  for at, operation in code {
+    if operation.is_load() { report.push(guess_row(places[at], run.memory.loads[at])) }
+  }
+
+  report += [[], words("Misses, and cycles saved or lost, at each load and store")]
+  report.push(words("access|instruction|runs|misses|no guesses|saved|crowding|bus"))
+  for at, operation in code {
+    if operation.is_access() { report.push(access_row(places[at], operation, stalls[at])) }
+  }
+
+  notes = run.memory.notes.filter(note => note.cycle >= options.trace_from)
+  listed = notes.first_items(options.trace)
+  if not listed.is_empty() {
+    report += [[], words("Events"), words("cycle|line|access|event")]
+  }
+
+  for note in listed { report.push(event_row(note, places)) }
+
+  Expected { output: run.processor.output, report, complaint: complaint(run, places) }
+}

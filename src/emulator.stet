@@ -42,6 +42,7 @@ pub fn Emulator.run(edit self, max_steps: Int) -> List<u8> {
   // Whatever the memory unit does, the program ends up where it would have with none at all.
   claim identical(@processor, run_alone(old @processor, max_steps).0)
   claim result == run_alone(old @processor, max_steps).1
+  claim old @processor.steps <= @processor.steps <= old @processor.steps + max(max_steps, 0)
 
   activity = @processor.run(max_steps)
   for access in activity.accesses {

@@ -107,12 +107,22 @@ fn read_input(file: cli.FileOrDash?) -> List<u8> {
 const steps_per_slice = 16_384
 
 fn run(file: cli.File, options: Run) {
+  // The run that's reported took no more steps than --max-steps, and was only stopped on the last.
+  claim before report.report(_, reported) {
+    if options.max_steps is some(limit) {
+      reported.processor.steps <= limit
+        and (reported.processor.status is not :running or reported.processor.steps == limit)
+    }
+  }
+
   loaded = read_program(file)
   trace = Trace(options.trace, options.trace_from)
   var emulator = Emulator(loaded.code(), read_input(options.input), options.hardware(), trace)
   var last_byte: u8? = none
   max_steps = options.max_steps else Int.max_value()
   while emulator.processor.status is :running and emulator.processor.steps < max_steps {
+    invariant 0 <= emulator.processor.steps <= max_steps
+
     output = emulator.run(min(steps_per_slice, max_steps - emulator.processor.steps))
     last_byte = output.last() else continue
     print(output)

@@ -113,6 +113,41 @@ test "a program that doesn't halt exits with 1, and says where it was" with scen
   })
 }
 
+// The cells of the report's row for the whole program.
+fn total_row(ended: CommandResult) -> List<Text> {
+  cells_of(ended.stdout.lines().first_where(line => line.starts_with("(all)")) else "")
+}
+
+test "--max-steps stops after exactly that many instructions" with scenarios {
+  // The run is made in slices, so the counts around their ends matter most.
+  steps = each(1, 2, 3, 100, 16_383, 16_384, 16_385, 32_768, 40_000)
+  with_tool(() => {
+    write_file("a.asm", "f: set r1, 46\nstore r1, [output]\njump f")
+    ended = run_command("run a.asm --max-steps {steps}")
+    expect total_row(ended)[1] == steps.with_commas()
+    expect ended.stdout.cut_text("Cycles").0.trim() == ".".repeat((steps + 1) / 3)
+    expect ended.stderr == "fetchahead: stopped at f+{steps % 3} by --max-steps\n"
+    expect ended.exit_code == 1
+  })
+}
+
+test "the last step that --max-steps allows may halt or fault, but the next may not"
+    with scenarios {
+  (last, steps, exit_code, stderr, counted) = each(
+    ("halt", 1, 1, "fetchahead: stopped at f+1 by --max-steps\n", "1"),
+    ("halt", 2, 0, "", "2"),
+    ("halt", 9_223_372_036_854_775_807, 0, "", "2"),
+    ("div r1, r1, 0", 1, 1, "fetchahead: stopped at f+1 by --max-steps\n", "1"),
+    ("div r1, r1, 0", 2, 1, "fetchahead: fault at f+1: division by zero\n", "1"),
+  )
+  with_tool(() => {
+    write_file("a.asm", "f: set r1, 1\n{last}")
+    ended = run_command("run a.asm --max-steps {steps}")
+    expect ended.exit_code == exit_code and ended.stderr == stderr
+    expect total_row(ended)[1] == counted
+  })
+}
+
 // Reads six lines in a row, and writes one line that's far away after each.
 const stream_source = """
   main:

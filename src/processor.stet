@@ -45,8 +45,15 @@ pub fn Processor.new(take code: List<Instruction>, take input: List<u8>) -> Proc
 
 // Runs until the program stops, or has taken `max_steps` more steps.
 pub fn Processor.run(edit self, max_steps: Int) -> Activity {
+  claim old @steps <= @steps <= old @steps + max(max_steps, 0)
+  claim if @status is :running { @steps == old @steps + max(max_steps, 0) }
+
   var activity = Activity {}, remaining = max_steps
   while remaining > 0 and @status is :running {
+    invariant min(max_steps, 0) <= remaining <= max_steps
+    invariant old @steps <= @steps <= old @steps + max_steps - remaining
+    invariant if @status is :running { @steps == old @steps + max_steps - remaining }
+
     @step(edit activity) catch fault { @status = :faulted(fault) }
     remaining -= 1
   }

@@ -9,9 +9,9 @@ pub type Cycles = Int where 1 <= it <= 1_000_000
 pub data Transfer { line: Line, arrives_at: Int, guessed_by: Size? }
 
 pub type Bus {
-  latency: Cycles,   // From a line's start to its arrival.
-  interval: Cycles,  // From one start to the next, at the least.
-  queue_size: Size,
+  pub readonly latency: Cycles,   // From a line's start to its arrival.
+  pub readonly interval: Cycles,  // From one start to the next, at the least.
+  pub readonly queue_size: Size,
   // The processor stalls on a miss, so there's never a second real request.
   pub readonly waiting_real: Line? = none,
   pub readonly waiting_guesses: List<Guess> = [],
@@ -20,6 +20,7 @@ pub type Bus {
 }
   // No line is asked for twice at once, whether by guesses or by a real request.
   claim every line: Int { @requests_for(line) <= 1 }
+  claim @waiting_guesses.size <= @queue_size
 
 // How many requests for the line are waiting or on their way.
 spec fn Bus.requests_for(self, line: Int) -> Int {

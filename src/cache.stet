@@ -13,8 +13,12 @@ pub type WayCount = Int where 1 <= it <= line_count
 data Slot { line: Line? = none, used_at: Int = 0, guessed_by: Size? = none }
   where guessed_by is none or line is not none
 
-pub type Cache { sets: SetCount, ways: WayCount, slots: List<Slot>, uses: Int = 0 }
-  where slots.size == sets * ways
+pub type Cache {
+  pub readonly sets: SetCount,
+  pub readonly ways: WayCount,
+  slots: List<Slot>,
+  uses: Int = 0,
+} where slots.size == sets * ways
 
 // How many of a load's guesses are in the cache with no outcome yet.
 pub spec fn Cache.open_guesses(self, site: Int) -> Int {

@@ -43,6 +43,7 @@ pub fn Emulator.run(edit self, max_steps: Int) -> List<u8> {
   claim identical(@processor, run_alone(old @processor, max_steps).0)
   claim result == run_alone(old @processor, max_steps).1
   claim old @processor.steps <= @processor.steps <= old @processor.steps + max(max_steps, 0)
+  claim @memory.hardware == old @memory.hardware
 
   activity = @processor.run(max_steps)
   for access in activity.accesses {
@@ -55,6 +56,8 @@ pub fn Emulator.run(edit self, max_steps: Int) -> List<u8> {
 
 pub fn Emulator.finish(edit self) {
   claim identical(@processor, old @processor)
+  claim @memory.hardware == old @memory.hardware
+  claim every site: Int { @memory.ledger.open_guesses(site) == 0 }
 
   @memory.finish(@cycles())
 }

@@ -52,6 +52,16 @@ fn Run.hardware(self) -> Hardware {
   }
 }
 
+spec fn Run.describe(self, hardware: Hardware) -> Bool {
+  hardware.sets == @sets
+    and hardware.ways == @ways
+    and hardware.latency == @latency
+    and hardware.interval == @interval
+    and hardware.queue_size == @queue
+    and hardware.max_reach == @reach
+    and hardware.is_reach_fixed == @fixed
+}
+
 data Assemble {
   out: cli.File,  // where to save the byte program
 }
@@ -115,6 +125,12 @@ fn run(file: cli.File, options: Run) {
     }
   }
 
+  // It ran on the hardware that the options ask for, and every guess in it has its outcome.
+  claim before report.report(_, reported) { options.describe(reported.memory.hardware) }
+  claim before report.report(_, reported) {
+    every site: Int { reported.memory.ledger.open_guesses(site) == 0 }
+  }
+
   loaded = read_program(file)
   trace = Trace(options.trace, options.trace_from)
   var emulator = Emulator(loaded.code(), read_input(options.input), options.hardware(), trace)
@@ -122,6 +138,7 @@ fn run(file: cli.File, options: Run) {
   max_steps = options.max_steps else Int.max_value()
   while emulator.processor.status is :running and emulator.processor.steps < max_steps {
     invariant 0 <= emulator.processor.steps <= max_steps
+    invariant options.describe(emulator.memory.hardware)
 
     output = emulator.run(min(steps_per_slice, max_steps - emulator.processor.steps))
     last_byte = output.last() else continue

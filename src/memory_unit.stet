@@ -52,7 +52,7 @@ fn Costs.add(edit self, stall: Int, plain_stall: Int) {
 pub data Site { is_load: Bool, predictor: Predictor, costs: Costs = Costs {} }
 
 pub type MemoryUnit {
-  hardware: Hardware,
+  pub readonly hardware: Hardware,
   cache: Cache,
   plain_cache: Cache,  // What the cache would hold with no guessing.
   bus: Bus,
@@ -60,6 +60,15 @@ pub type MemoryUnit {
   pub readonly ledger: Ledger,
 }
   claim @is_balanced()
+
+  // Every part is built as the hardware says.
+  claim @cache.sets == @hardware.sets and @cache.ways == @hardware.ways
+  claim @plain_cache.sets == @hardware.sets and @plain_cache.ways == @hardware.ways
+  claim @bus.latency == @hardware.latency and @bus.interval == @hardware.interval
+  claim @bus.queue_size == @hardware.queue_size
+  claim every throttle in @ledger.throttles {
+    throttle.max_reach == @hardware.max_reach and throttle.is_fixed == @hardware.is_reach_fixed
+  }
 
 // Each guess that a load has issued has one outcome, or else is still on the bus or in the cache.
 spec fn MemoryUnit.is_balanced(self) -> Bool {

@@ -20,8 +20,8 @@ fn review(recent: Outcomes) -> Verdict {
 }
 
 pub type Throttle {
-  max_reach: Reach,
-  is_fixed: Bool,
+  pub readonly max_reach: Reach,
+  pub readonly is_fixed: Bool,
   pub readonly reach: Reach,
   pub readonly back_offs: Int = 0,
   recent: Outcomes = Outcomes {},  // Since the last review.
@@ -30,6 +30,7 @@ pub type Throttle {
   next_pause: Size = shortest_pause,
 }
   claim @reach <= @max_reach
+  claim if @is_fixed { @reach == @max_reach }
 
   // A load that has stopped guessing is always due to try again, unless guessing is off.
   claim (@pause_left > 0) == (@reach == 0 and @max_reach > 0)
@@ -81,6 +82,7 @@ pub fn Throttle.record(edit self, outcome: Outcome) -> Reach? {
 // outcomes counted, the reach would double once too often.
 fn Throttle.reach_further(edit self) {
   require @reach > 0
+  proved require not @is_fixed
 
   further = min(2 * @reach, @max_reach)
   if further > @reach { @to_skip = further }
@@ -90,6 +92,7 @@ fn Throttle.reach_further(edit self) {
 
 fn Throttle.back_off(edit self) {
   require @reach > 0
+  proved require not @is_fixed
 
   @back_offs += 1
   @reach /= 2

@@ -84,6 +84,9 @@ pub type Offer = queued | already_requested | queue_full
 pub fn Bus.offer(edit self, guess: Guess, now: Int) -> Offer {
   claim @waiting_real == old @waiting_real and @on_its_way == old @on_its_way
   claim (result is :already_requested) == ((old self).requests_for(guess.line) > 0)
+  claim if result is :queue_full { @waiting_guesses.size == @queue_size }
+  claim @waiting_guesses
+    == if result is :queued { old @waiting_guesses + [guess] } else { old @waiting_guesses }
 
   is_requested = @waiting_real == guess.line
     or @waiting_guesses.any(waiting => waiting.line == guess.line)
@@ -105,6 +108,13 @@ pub fn Bus.start_next(edit self) -> Transfer {
   // A waiting real request goes ahead of every waiting guess.
   claim if old @waiting_real is some(line) {
     result.line == line and result.guessed_by is none and @waiting_guesses == old @waiting_guesses
+  }
+
+  // Otherwise it's the oldest guess, which still belongs to the load that made it.
+  claim if old @waiting_real is none {
+    result.line == (old @waiting_guesses)[0].line
+      and result.guessed_by == (old @waiting_guesses)[0].site
+      and @waiting_guesses == (old @waiting_guesses)[1..]
   }
 
   arrives_at = @free_at + @latency

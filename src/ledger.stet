@@ -42,6 +42,15 @@ pub fn Ledger.issue(edit self, guess: Guess) {
 }
 
 pub fn Ledger.settle(edit self, guess: Guess, outcome: Outcome) {
+  // No load is credited or held back for another's guess.
+  claim every other in 0..@throttles.size {
+    other == guess.site or @throttles[other] == (old @throttles)[other]
+  }
+
+  claim every other in 0..@tallies.size {
+    other == guess.site or @tallies[other] == (old @tallies)[other]
+  }
+
   @count(guess, outcome)
   if @throttles[guess.site].record(outcome) is some(reach) {
     @trace.note(:reach_changed(reach), guess.line, guess.site)

@@ -34,7 +34,24 @@ pub type Throttle {
 
   // A load that has stopped guessing is always due to try again, unless guessing is off.
   claim (@pause_left > 0) == (@reach == 0 and @max_reach > 0)
-  claim @next_pause > 0
+  claim 256 <= @next_pause <= 16_384 and @pause_left <= 16_384
+
+  // A review is never more than 16 outcomes away, after skipping at most the reach's worth.
+  claim @recent.timely >= 0 and @recent.late >= 0 and @recent.unused >= 0 and @recent.harmful >= 0
+  claim size_of(@recent) < 16 and @to_skip <= @reach
+
+spec fn size_of(outcomes: Outcomes) -> Int {
+  outcomes.timely + outcomes.late + outcomes.unused + outcomes.harmful
+}
+
+// README's rule for the review that `last` completes.
+spec fn reviewed_reach(before: Throttle, last: Outcome) -> Int {
+  harmful = before.recent.harmful + Int(last is :harmful)
+  late = before.recent.late + Int(last is :late)
+  used = late + before.recent.timely + Int(last is :timely)
+  if harmful >= 4 or used < 8 { return before.reach / 2 }
+  if used >= 12 and late > harmful { min(2 * before.reach, before.max_reach) } else { before.reach }
+}
 
 // A fixed throttle stays at `max_reach`, whatever happens.
 pub fn Throttle.new(max_reach: Reach, is_fixed: Bool) -> Throttle {
@@ -45,6 +62,9 @@ pub fn Throttle.new(max_reach: Reach, is_fixed: Bool) -> Throttle {
 // Counts one run of the load. A paused load gets no outcomes, so only time can start it again.
 // Returns the new reach, if it has changed.
 pub fn Throttle.count_run(edit self) -> Reach? {
+  claim @pause_left == max(old @pause_left - 1, 0)
+  claim @reach == if old @pause_left == 1 { 1 } else { old @reach }
+
   if @pause_left == 0 { return none }
   @pause_left -= 1
   if @pause_left > 0 { return none }
@@ -57,6 +77,19 @@ pub fn Throttle.record(edit self, outcome: Outcome) -> Reach? {
   // If this is the last outcome of 16, and a quarter of them did harm, the reach is halved.
   claim if not @is_fixed and old @to_skip == 0 and old @recent.total() == 15 {
     if old @recent.harmful + Int(outcome is :harmful) >= 4 { @reach == old @reach / 2 }
+  }
+
+  // The reach changes only at a review, and then by the rule.
+  spec is_counted = old (not @is_fixed and @reach > 0 and @to_skip == 0)
+  spec is_last = size_of(old @recent) == 15
+  claim @reach
+    == if is_counted and is_last { reviewed_reach(old self, outcome) } else { old @reach }
+  claim if is_counted and is_last { size_of(@recent) == 0 }
+  claim if is_counted and not is_last {
+    size_of(@recent) == size_of(old @recent) + 1
+      and @recent.timely == old @recent.timely + Int(outcome is :timely)
+      and @recent.late == old @recent.late + Int(outcome is :late)
+      and @recent.harmful == old @recent.harmful + Int(outcome is :harmful)
   }
 
   if @is_fixed or @reach == 0 { return none }
@@ -92,11 +125,34 @@ fn Throttle.reach_further(edit self) {
 
 fn Throttle.back_off(edit self) {
   require @reach > 0
-  proved require not @is_fixed
+  proved require not @is_fixed and @to_skip == 0
 
   @back_offs += 1
   @reach /= 2
   if @reach > 0 { return }
   @pause_left = @next_pause
   @next_pause = min(2 * @next_pause, longest_pause)
+}
+
+// Whatever a load's past, it can't go on doing nothing but harm: a long enough row of harmful
+// outcomes stops its guessing. This is only here to be proved.
+pub fn harm_stops_guessing(start: Throttle) -> Bool {
+  require not start.is_fixed
+
+  claim terminates
+  claim result
+
+  var throttle = start
+  while throttle.reach > 0 {
+    invariant not throttle.is_fixed
+    decreases (
+      Int(size_of(throttle.recent) > throttle.recent.harmful),
+      throttle.reach,
+      throttle.to_skip + 16 - size_of(throttle.recent),
+    )
+
+    _ = throttle.record(:harmful)
+  }
+
+  throttle.pause_left > 0 or throttle.max_reach == 0
 }

@@ -22,11 +22,48 @@ pub type Bus {
   claim every line: Int { @requests_for(line) <= 1 }
   claim @waiting_guesses.size <= @queue_size
 
+  // Lines start at least `interval` apart, and each takes `latency`, so they arrive in order.
+  claim every later in 0..@on_its_way.size {
+    every earlier in 0..later {
+      @on_its_way[earlier].arrives_at + @interval <= @on_its_way[later].arrives_at
+    }
+  }
+
+  claim every transfer in @on_its_way { transfer.arrives_at + @interval <= @free_at + @latency }
+
 // How many requests for the line are waiting or on their way.
 spec fn Bus.requests_for(self, line: Int) -> Int {
   Int(@waiting_real is some(real) and real == line)
     + @waiting_guesses.count(guess => guess.line == line)
     + @on_its_way.count(transfer => transfer.line == line)
+}
+
+// No real request is waiting, and every line that has started did so before cycle `now`.
+pub spec fn Bus.is_ready(self, now: Int) -> Bool {
+  @waiting_real is none and @free_at < now + @interval
+}
+
+// When a line arrives, if it's on its way or is the next to start.
+pub spec fn Bus.arrival_of(self, line: Int) -> Int {
+  at = @on_its_way.find_where(transfer => transfer.line == line) else return @free_at + @latency
+  @on_its_way[at].arrives_at
+}
+
+// The processor is waiting for this line and no other, and it's due in this cycle.
+pub spec fn Bus.will_bring(self, line: Int, due: Int) -> Bool {
+  @arrival_of(line) == due
+    and if @on_its_way.any(transfer => transfer.line == line) {
+      @waiting_real is none and @free_at < due + @interval
+    } else {
+      @waiting_real == line
+    }
+}
+
+// Guesses were offered in cycle `now`, which delays nothing that had been asked for.
+pub spec fn Bus.has_only_queued_since(self, before: Bus, now: Int) -> Bool {
+  @waiting_real == before.waiting_real
+    and @on_its_way == before.on_its_way
+    and before.free_at <= @free_at <= max(before.free_at, now)
 }
 
 // How many of a load's guesses are on their way with no outcome yet.

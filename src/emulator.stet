@@ -11,6 +11,7 @@ pub type Emulator {
   pub readonly site_of: List<Size?>,  // For each instruction, its site if it's a load or a store.
   stalled: Int = 0,
 }
+  claim @memory.is_ready(@processor.steps + @stalled)
 
 pub fn Emulator.new(
   code: [Instruction],
@@ -46,7 +47,10 @@ pub fn Emulator.run(edit self, max_steps: Int) -> List<u8> {
   claim @memory.hardware == old @memory.hardware
 
   activity = @processor.run(max_steps)
-  for access in activity.accesses {
+  for at, access in activity.accesses {
+    invariant @memory.is_ready(@stalled + (activity.accesses.get(at)?.step else @processor.steps))
+    invariant @memory.hardware == old @memory.hardware
+
     site = @site_of[access.instruction] else panic("only a load or a store accesses memory")
     @stalled += @memory.access(site, access.address, now: access.step + @stalled)
   }

@@ -77,6 +77,9 @@ spec fn MemoryUnit.is_balanced(self) -> Bool {
   }
 }
 
+// What holds between accesses, if the last one ended by cycle `now`.
+pub spec fn MemoryUnit.is_ready(self, now: Int) -> Bool { @bus.is_ready(now) }
+
 // `are_loads` says of each site whether it's a load.
 pub fn MemoryUnit.new(hardware: Hardware, are_loads: [Bool], take trace: Trace) -> MemoryUnit {
   throttle = Throttle(hardware.max_reach, hardware.is_reach_fixed)
@@ -92,6 +95,13 @@ pub fn MemoryUnit.new(hardware: Hardware, are_loads: [Bool], take trace: Trace) 
 
 // Makes an access at cycle `now`, and returns how many cycles the processor stalls for it.
 pub fn MemoryUnit.access(edit self, site: Size, address: RamAddress, now: Int) -> Int {
+  proved require @is_ready(now)
+
+  claim @is_ready(now + result)
+
+  // However many guesses are waiting, an access loses less than one line's turn on the bus to them.
+  claim 0 <= result < @hardware.latency + @hardware.interval
+
   @catch_up(now)
   line = line_of(address)
   plain_stall = @access_plainly(line)
@@ -102,7 +112,9 @@ pub fn MemoryUnit.access(edit self, site: Size, address: RamAddress, now: Int) -
     @request(line, now)
   }
 
+  spec due = @bus.arrival_of(line)
   if @sites[site].is_load { @guess_ahead(site, address, now) }
+  prove is_hit or (@bus.will_bring(line, due) and @bus.arrival_of(line) == due)
   stall = if is_hit { 0 } else { @wait_for(line) - now }
   @sites[site].costs.add(stall, plain_stall)
   stall
@@ -110,8 +122,11 @@ pub fn MemoryUnit.access(edit self, site: Size, address: RamAddress, now: Int) -
 
 // Ends the run at cycle `now`. Nothing will ask for the guesses that are left.
 pub fn MemoryUnit.finish(edit self, now: Int) {
+  proved require @is_ready(now)
+
   // Each load's outcomes add up to the guesses that it issued.
   claim every site: Int { @ledger.open_guesses(site) == 0 }
+  claim @is_ready(now)
 
   @catch_up(now)
   for guess in @bus.take_waiting_guesses() {
@@ -159,6 +174,12 @@ fn MemoryUnit.blame_crowding(edit self, line: Line) {
 }
 
 fn MemoryUnit.request(edit self, line: Line, now: Int) {
+  proved require @is_ready(now) and every transfer in @bus.on_its_way { transfer.arrives_at > now }
+
+  claim @bus.will_bring(line, @bus.arrival_of(line)) and @hardware == old @hardware
+  claim now < @bus.arrival_of(line) < now + @hardware.latency + @hardware.interval
+  claim @bus.waiting_real is none or @bus.free_at >= now
+
   match @bus.request(line, now) {
     :queued => {}
     :replaced(guess) => @ledger.drop(guess)
@@ -167,8 +188,12 @@ fn MemoryUnit.request(edit self, line: Line, now: Int) {
 }
 
 fn MemoryUnit.guess_ahead(edit self, site: Size, address: RamAddress, now: Int) {
+  claim @bus.has_only_queued_since(old @bus, now) and @hardware == old @hardware
+
   reach = @ledger.count_run(site, line_of(address))
   @sites[site].predictor.observe(address, reach, line => {
+    invariant @bus.has_only_queued_since(old @bus, now)
+
     if @cache.has(line) { return }
     match @bus.offer(Guess { line, site }, now) {
       :queued => @ledger.trace.note(:guess_queued, line, site)
@@ -180,7 +205,14 @@ fn MemoryUnit.guess_ahead(edit self, site: Size, address: RamAddress, now: Int) 
 
 // Runs the bus up to cycle `now`. It starts nothing in that cycle, in case a real request comes.
 fn MemoryUnit.catch_up(edit self, now: Int) {
+  proved require @is_ready(now)
+
+  claim @is_ready(now) and @hardware == old @hardware
+  claim every transfer in @bus.on_its_way { transfer.arrives_at > now }
+
   loop {
+    invariant @is_ready(now)
+
     match @bus.next_event() {
       :start(cycle) if cycle < now => @start_next()
       :arrival(cycle) if cycle <= now => _ = @land_next()
@@ -193,7 +225,15 @@ fn MemoryUnit.catch_up(edit self, now: Int) {
 
 // Runs the bus until the line arrives, and returns that cycle.
 fn MemoryUnit.wait_for(edit self, line: Line) -> Int {
+  proved require @bus.will_bring(line, @bus.arrival_of(line))
+
+  claim result == (old @bus).arrival_of(line)
+  claim @bus.is_ready(result) and @hardware == old @hardware
+
+  spec due = @bus.arrival_of(line)
   loop {
+    invariant @bus.will_bring(line, due)
+
     match @bus.next_event() {
       :start(_) => @start_next()
       :arrival(cycle) => if @land_next().line == line { return cycle }
@@ -213,6 +253,9 @@ fn MemoryUnit.start_next(edit self) {
 }
 
 fn MemoryUnit.land_next(edit self) -> Transfer {
+  claim [result] + @bus.on_its_way == old @bus.on_its_way and @hardware == old @hardware
+  claim @bus.waiting_real == old @bus.waiting_real and @bus.free_at == old @bus.free_at
+
   transfer = @bus.take_arrival()
   @ledger.trace.move_to(transfer.arrives_at)
   @ledger.trace.note(:arrived, transfer.line, transfer.guessed_by)

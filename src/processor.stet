@@ -24,6 +24,12 @@ pub type Status = running | halted | faulted(Fault)
 // `step` is how many instructions had finished before this one.
 pub data Access { step: Int, instruction: Size, address: RamAddress }
 
+// Each access is in its own step, from `first` up to `end`.
+pub spec fn are_in_order(accesses: [Access], first: Int, end: Int) -> Bool {
+  (every access in accesses { first <= access.step < end })
+    and every at in 1..accesses.size { accesses[at - 1].step < accesses[at].step }
+}
+
 // What a stretch of the program did that can be seen from outside the processor.
 pub data Activity { accesses: List<Access> = [], output: List<u8> = [] }
 
@@ -47,12 +53,14 @@ pub fn Processor.new(take code: List<Instruction>, take input: List<u8>) -> Proc
 pub fn Processor.run(edit self, max_steps: Int) -> Activity {
   claim old @steps <= @steps <= old @steps + max(max_steps, 0)
   claim if @status is :running { @steps == old @steps + max(max_steps, 0) }
+  claim are_in_order(result.accesses, old @steps, @steps)
 
   var activity = Activity {}, remaining = max_steps
   while remaining > 0 and @status is :running {
     invariant min(max_steps, 0) <= remaining <= max_steps
     invariant old @steps <= @steps <= old @steps + max_steps - remaining
     invariant if @status is :running { @steps == old @steps + max_steps - remaining }
+    invariant are_in_order(activity.accesses, old @steps, @steps)
 
     @step(edit activity) catch fault { @status = :faulted(fault) }
     remaining -= 1

@@ -43,6 +43,22 @@ pub spec fn Bus.is_ready(self, now: Int) -> Bool {
   @waiting_real is none and @free_at < now + @interval
 }
 
+pub spec fn Bus.is_idle(self, now: Int) -> Bool {
+  not @has_waiting() and @on_its_way.is_empty() and @free_at <= now
+}
+
+// A real request for this line has the bus to itself.
+pub spec fn Bus.is_only_for(self, line: Int) -> Bool {
+  @waiting_guesses.is_empty() and match @on_its_way {
+    [] => @waiting_real == line
+    [only] => @waiting_real is none
+      and only.line == line
+      and only.guessed_by is none
+      and @free_at <= only.arrives_at
+    else => false
+  }
+}
+
 // When a line arrives, if it's on its way or is the next to start.
 pub spec fn Bus.arrival_of(self, line: Int) -> Int {
   at = @on_its_way.find_where(transfer => transfer.line == line) else return @free_at + @latency

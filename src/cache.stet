@@ -25,6 +25,10 @@ pub spec fn Cache.open_guesses(self, site: Int) -> Int {
   @slots.count(slot => slot.guessed_by is some(owner) and owner == site)
 }
 
+pub spec fn Cache.has_no_guesses(self) -> Bool {
+  every slot in @slots { slot.guessed_by is none }
+}
+
 pub fn Cache.new(sets: SetCount, ways: WayCount) -> Cache {
   Cache { sets, ways, slots: List.filled(sets * ways, Slot {}) }
 }
@@ -85,12 +89,16 @@ pub fn Cache.take_all_guesses(edit self) -> List<Guess> {
       and result.count(guess => guess.site == site) == (old self).open_guesses(site)
   }
 
+  claim if (old self).has_no_guesses() { self == old self }
+
   var taken = List<Guess>()
   for at in 0..@slots.size {
     invariant every site: Int {
       @open_guesses(site) + taken.count(guess => guess.site == site)
         == (old self).open_guesses(site)
     }
+
+    invariant if (old self).has_no_guesses() { self == old self }
 
     if @take_guess(at) is some(guess) { taken.push(guess) }
   }

@@ -32,9 +32,12 @@ pub data Costs {
   lost_to_bus: Int = 0,       // A plain miss was longer, since a guess had just taken the bus.
 }
 
+// The stall that the report gives for "no guesses".
+spec fn Costs.plain_stalled(self) -> Int { @stalled + @saved - @lost_to_crowding - @lost_to_bus }
+
 fn Costs.add(edit self, stall: Int, plain_stall: Int) {
-  claim @stalled + @saved - @lost_to_crowding - @lost_to_bus
-    == old (@stalled + @saved - @lost_to_crowding - @lost_to_bus) + plain_stall
+  claim @plain_stalled() == (old self).plain_stalled() + plain_stall
+  claim @stalled == old @stalled + stall
 
   @misses += Int(stall > 0)
   @plain_misses += Int(plain_stall > 0)
@@ -60,6 +63,7 @@ pub type MemoryUnit {
   pub readonly ledger: Ledger,
 }
   claim @is_balanced()
+  claim @plain_cache.has_no_guesses()
 
   // Every part is built as the hardware says.
   claim @cache.sets == @hardware.sets and @cache.ways == @hardware.ways
@@ -78,7 +82,16 @@ spec fn MemoryUnit.is_balanced(self) -> Bool {
 }
 
 // What holds between accesses, if the last one ended by cycle `now`.
-pub spec fn MemoryUnit.is_ready(self, now: Int) -> Bool { @bus.is_ready(now) }
+pub spec fn MemoryUnit.is_ready(self, now: Int) -> Bool {
+  @bus.is_ready(now)
+    and if @hardware.max_reach == 0 {
+      @bus.is_idle(now) and @cache == @plain_cache and @is_not_looking_ahead()
+    }
+}
+
+spec fn MemoryUnit.is_not_looking_ahead(self) -> Bool {
+  every site in @sites { site.predictor.is_idle() }
+}
 
 // `are_loads` says of each site whether it's a load.
 pub fn MemoryUnit.new(hardware: Hardware, are_loads: [Bool], take trace: Trace) -> MemoryUnit {
@@ -101,6 +114,26 @@ pub fn MemoryUnit.access(edit self, site: Size, address: RamAddress, now: Int) -
 
   // However many guesses are waiting, an access loses less than one line's turn on the bus to them.
   claim 0 <= result < @hardware.latency + @hardware.interval
+
+  // The stall is charged to this site alone.
+  claim @sites.size == old @sites.size
+  claim @sites[site].costs.stalled == (old @sites)[site].costs.stalled + result
+  claim every other in 0..@sites.size {
+    other == site or @sites[other].costs == (old @sites)[other].costs
+  }
+
+  // Its "no guesses" stall depends only on the lines that the program has asked for, and is the
+  // stall that it really has if guessing is off.
+  spec without_guesses = if (old @plain_cache).has(line_of(address)) {
+    0
+  } else {
+    old @hardware.latency
+  }
+
+  claim @plain_cache == after_use(old @plain_cache, line_of(address))
+  claim @sites[site].costs.plain_stalled()
+    == (old @sites)[site].costs.plain_stalled() + without_guesses
+  claim if @hardware.max_reach == 0 { result == without_guesses }
 
   @catch_up(now)
   line = line_of(address)
@@ -155,12 +188,18 @@ pub fn MemoryUnit.finish(edit self, now: Int) {
 // With no guesses the bus is always free by the next miss, since the interval is within the
 // latency.
 fn MemoryUnit.access_plainly(edit self, line: Line) -> Int {
+  claim @plain_cache == after_use(old @plain_cache, line)
+  claim result == if (old @plain_cache).has(line) { 0 } else { @hardware.latency }
+
   if @plain_cache.touch(line) is not :miss { return 0 }
   _ = @plain_cache.fill(line, none)
   @hardware.latency
 }
 
 fn MemoryUnit.look_up(edit self, line: Line) -> Bool {
+  claim result == (old @cache).has(line)
+  claim @cache == if result { after_use(old @cache, line) } else { old @cache }
+
   lookup = @cache.touch(line)
   if lookup is :first_use(guess) { @ledger.settle(guess, :timely) }
   lookup is not :miss
@@ -174,11 +213,15 @@ fn MemoryUnit.blame_crowding(edit self, line: Line) {
 }
 
 fn MemoryUnit.request(edit self, line: Line, now: Int) {
-  proved require @is_ready(now) and every transfer in @bus.on_its_way { transfer.arrives_at > now }
+  proved require @bus.is_ready(now)
+    and every transfer in @bus.on_its_way { transfer.arrives_at > now }
 
   claim @bus.will_bring(line, @bus.arrival_of(line)) and @hardware == old @hardware
   claim now < @bus.arrival_of(line) < now + @hardware.latency + @hardware.interval
   claim @bus.waiting_real is none or @bus.free_at >= now
+  claim if (old @bus).is_idle(now) {
+    @bus.is_only_for(line) and @bus.arrival_of(line) == now + @hardware.latency
+  }
 
   match @bus.request(line, now) {
     :queued => {}
@@ -189,6 +232,11 @@ fn MemoryUnit.request(edit self, line: Line, now: Int) {
 
 fn MemoryUnit.guess_ahead(edit self, site: Size, address: RamAddress, now: Int) {
   claim @bus.has_only_queued_since(old @bus, now) and @hardware == old @hardware
+  claim @sites.size == old @sites.size
+  claim every other in 0..@sites.size { @sites[other].costs == (old @sites)[other].costs }
+  claim if @hardware.max_reach == 0 and (old self).is_not_looking_ahead() {
+    @bus == old @bus and @is_not_looking_ahead()
+  }
 
   reach = @ledger.count_run(site, line_of(address))
   @sites[site].predictor.observe(address, reach, line => {
@@ -229,10 +277,14 @@ fn MemoryUnit.wait_for(edit self, line: Line) -> Int {
 
   claim result == (old @bus).arrival_of(line)
   claim @bus.is_ready(result) and @hardware == old @hardware
+  claim if (old @bus).is_only_for(line) {
+    @bus.is_idle(result) and @cache == after_fill(old @cache, line)
+  }
 
   spec due = @bus.arrival_of(line)
   loop {
     invariant @bus.will_bring(line, due)
+    invariant if (old @bus).is_only_for(line) { @bus.is_only_for(line) and @cache == old @cache }
 
     match @bus.next_event() {
       :start(_) => @start_next()
@@ -255,6 +307,8 @@ fn MemoryUnit.start_next(edit self) {
 fn MemoryUnit.land_next(edit self) -> Transfer {
   claim [result] + @bus.on_its_way == old @bus.on_its_way and @hardware == old @hardware
   claim @bus.waiting_real == old @bus.waiting_real and @bus.free_at == old @bus.free_at
+  claim @bus.waiting_guesses == old @bus.waiting_guesses
+  claim if result.guessed_by is none { @cache == after_fill(old @cache, result.line) }
 
   transfer = @bus.take_arrival()
   @ledger.trace.move_to(transfer.arrives_at)
@@ -264,4 +318,14 @@ fn MemoryUnit.land_next(edit self) -> Transfer {
   }
 
   transfer
+}
+
+// For the claims above: a cache with no guessing, after the program has used a line.
+fn after_use(take cache: Cache, line: Line) -> Cache {
+  if cache.touch(line) is :miss { after_fill(cache, line) } else { cache }
+}
+
+fn after_fill(take cache: Cache, line: Line) -> Cache {
+  _ = cache.fill(line, none)
+  cache
 }

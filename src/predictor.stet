@@ -25,6 +25,9 @@ pub type Predictor {
   ahead: Lookahead = Lookahead {},
 }
 
+// It hasn't followed its pattern past the load's last address.
+pub spec fn Predictor.is_idle(self) -> Bool { @ahead.steps == 0 and @ahead.lines == 0 }
+
 pub fn Predictor.new() -> Predictor { Predictor {} }
 
 // Learns from the load's next address, and calls `guess` with each line that comes within `reach`

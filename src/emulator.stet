@@ -13,6 +13,9 @@ pub type Emulator {
 }
   claim @memory.is_ready(@processor.steps + @stalled)
 
+  // Every cycle that's stalled is charged to a load or a store.
+  claim @stalled == @memory.sites.sum(site => site.costs.stalled)
+
 pub fn Emulator.new(
   code: [Instruction],
   take input: List<u8>,
@@ -50,6 +53,7 @@ pub fn Emulator.run(edit self, max_steps: Int) -> List<u8> {
   for at, access in activity.accesses {
     invariant @memory.is_ready(@stalled + (activity.accesses.get(at)?.step else @processor.steps))
     invariant @memory.hardware == old @memory.hardware
+    invariant @stalled == @memory.sites.sum(site => site.costs.stalled)
 
     site = @site_of[access.instruction] else panic("only a load or a store accesses memory")
     @stalled += @memory.access(site, access.address, now: access.step + @stalled)

@@ -117,6 +117,8 @@ pub fn MemoryUnit.access(edit self, site: Size, address: RamAddress, now: Int) -
 
   // The stall is charged to this site alone.
   claim @sites.size == old @sites.size
+  claim @sites.sum(each => each.costs.stalled)
+    == (old @sites).sum(each => each.costs.stalled) + result
   claim @sites[site].costs.stalled == (old @sites)[site].costs.stalled + result
   claim every other in 0..@sites.size {
     other == site or @sites[other].costs == (old @sites)[other].costs

@@ -44,6 +44,7 @@ pub type Processor {
   pub readonly steps: Int = 0,
   pub readonly runs: List<Int>,  // How many times each instruction has finished.
 }
+  claim @steps == @runs.sum()
 
 pub fn Processor.new(take code: List<Instruction>, take input: List<u8>) -> Processor {
   Processor { runs: List.filled(code.size, 0), code, ram: List.filled(ram_size, u8(0)), input }

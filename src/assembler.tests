@@ -44,6 +44,15 @@ test mistake_in {
   "9lives:"                    => "1: '9lives' can't be a name"
   "f:\nfly r1"                 => "2: there's no instruction 'fly'"
   "f: add r1, r2"              => "1: add takes two registers and a value"
+  "f: halt r1"                 => "1: halt takes no operands"
+  "f: set r1"                  => "1: set takes a register and a value"
+  "f: load r1"                 => "1: load takes a register and an [address]"
+  "f: beq r1, f"               => "1: beq takes two registers and a label"
+  "f: jump"                    => "1: jump takes a label"
+  ":"                          => "1: '' can't be a name"
+  "f: jump r1"                 => "1: 'r1' has too many registers"
+  "f: set r1, r2 + r3"         => "1: 'r2 + r3' has too many registers"
+  "a = b\nb = 1"               => "1: 'b' isn't defined"
   "f: set r16, 1"              => "1: 'r16' isn't a register from r0 to r15"
   "f: load r1, r2"             => "1: an address goes in [brackets]"
   "f: load r1, [r1 + r2 + r3]" => "1: 'r1 + r2 + r3' has too many registers"
@@ -52,4 +61,16 @@ test mistake_in {
   "f: set r1, 4294967296"      => "1: '4294967296' isn't a 32-bit number"
   "f: set r1, 4294967295"      => "none"
   "f:\n.a: halt\ng: jump .a"   => "3: '.a' isn't defined"
+}
+
+test "a stray character anywhere is accepted or refused on its line, and never crashes" {
+  line = "g: load r1, [r2 + 4]"
+  for code in 0..=160 {
+    if code == 10 { continue }
+    stray = Char(u8(code))
+    expect mistake_in("f:\n{stray}").cut(':').0 is "none" | "2"
+    for at in 0..=line.size {
+      expect mistake_in("f:\n{line[..at]}{stray}{line[at..]}").cut(':').0 is "none" | "2"
+    }
+  }
 }

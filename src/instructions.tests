@@ -4,6 +4,14 @@ test "an instruction's bytes, worked by hand" {
   expect load.source() == "load r1, [r2 + r3 + 0x1234]"
 }
 
+test "each opcode keeps its byte, so that saved programs keep their meaning" {
+  mnemonics =
+    List.filled_by(23, byte => decode([u8(byte), 0, 0, 0, 0, 0, 0, 0])?.opcode.mnemonic else "?")
+  expect mnemonics.join(" ")
+    == "halt set add sub mul div rem and or xor shl shr "
+      + "load loadb store storeb beq bne blt bge jump call ret"
+}
+
 test "decoding undoes encoding" (instruction: Instruction) {
   expect decode(instruction.encode()) == instruction
 }

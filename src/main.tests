@@ -61,10 +61,38 @@ test "a missing or damaged program is refused" with scenarios {
   })
 }
 
+test "a file of the wrong kind is refused, with where it went wrong" with scenarios {
+  (name, bytes, message) = each(
+    ("a", concat(["f: halt"]), "it isn't a byte program, since it doesn't begin with FTCH"),
+    ("a", concat(["FTCH", [1, 0, 0, 0, 255]]), "the routine at byte 4 has an invalid name"),
+    ("a", concat(["FTCH", [0, 0, 0, 0]]), "the routine at byte 4 has an invalid name"),
+    (
+      "a",
+      concat([tiny_program[..21], [99, 0, 0, 0, 0, 0, 0, 0]]),
+      "the instruction at byte 21 has no such opcode or register",
+    ),
+    ("a.asm", concat([[255]]), "it isn't UTF-8"),
+  )
+  with_tool(() => {
+    write_file(name, bytes)
+    expect run_command("run {name}") == refusal(2, "{name}: {message}")
+  })
+}
+
+test "input that can't be read exits with 2, and a program that can't be saved with 3"
+    with scenarios {
+  with_tool(() => {
+    write_file("a.asm", "f: halt\n")
+    expect run_command("run a.asm --input absent") == refusal(2, "absent: no such file or folder")
+    expect run_command("assemble a.asm -o absent/a")
+      == refusal(3, "absent/a: no such file or folder")
+  })
+}
+
 test "lost output is reported" with scenarios {
   with_tool(() => {
     write_file("tiny", tiny_program)
-    process = start_command("list tiny")
+    process = start_command(each("list tiny", "run tiny"))
     process.close_output()
     expect process.wait_for_exit(1m) == 3
   })
@@ -291,6 +319,8 @@ test "hardware that makes no sense is refused" with scenarios {
     (options, message) = each(
       ("--sets 48", "has to be a power of two"),
       ("--ways 0", "--ways"),
+      ("--interval 0", "--interval"),
+      ("--max-steps 0", "--max-steps"),
       ("--latency 5", "--interval can't be longer than --latency"),
       ("--sets 262144 --ways 2", "the cache can't be larger than RAM"),
     )

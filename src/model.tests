@@ -168,7 +168,7 @@ fn crossings(path: [Int]) -> Int {
   count
 }
 
-fn Load.predict(edit self, address: Int) -> List<Int> {
+pub fn Load.predict(edit self, address: Int) -> List<Int> {
   if @pause == 1 { @reach = 1 }
   @pause = max(@pause - 1, 0)
   if @addresses.last() == address { return [] }

@@ -1,4 +1,6 @@
+import random
 import ./memory_map { line_count, ram_size }
+import ./model
 
 // Returns the lines that were guessed at each address.
 fn guesses_for(addresses: [Int], reach: Int) -> List<List<Int>> {
@@ -56,4 +58,26 @@ test "a broken pattern stops the guesses, and the same address again changes not
 test "nothing is guessed outside RAM" {
   expect guesses_for(walk(ram_size - 256, [64], 4), reach: 8) == [[], [], [line_count - 1], []]
   expect guesses_for(walk(192, [-64], 4), reach: 8) == [[], [], [0], []]
+}
+
+// With only two differences, several patterns often fit at once. The model's other runs have none
+// longer than 5.
+test "long patterns that overlap are learned and followed as the model does" (seed: Int) {
+  set_time_limit(120s)
+  var rng = random.new(seed), differences = List<Int>()
+  for _ in 0..12 {
+    period = 1 + rng.below(17)
+    for _ in 0..period { differences.push([24, -100][rng.below(2)]) }
+    for _ in 0..rng.below(3 * period) { differences.push(differences[differences.size - period]) }
+  }
+
+  reach = 1 + rng.below(6)
+  var predictor = Predictor(), plain = model.Load { reach }, address = ram_size / 2
+  for difference in differences {
+    address += difference
+    var lines = List<Int>()
+    predictor.observe(address, reach, line => lines.push(line))
+    expect lines == plain.predict(address).map(guessed => guessed / 64)
+    expect predictor.pattern().map(step => Int(step)) == plain.pattern()
+  }
 }

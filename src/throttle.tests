@@ -44,6 +44,13 @@ test "a paused load tries again, less often each time, until it does well" {
   expect throttle.runs_until_resumed() == 256
 }
 
+test "a review that reaches further also shortens the next pause" {
+  var throttle = Throttle(max_reach: 1, is_fixed: false)
+  expect throttle.after(:harmful) == 0 and throttle.runs_until_resumed() == 256
+  expect throttle.after(:late) == 1
+  expect throttle.after(:harmful) == 0 and throttle.runs_until_resumed() == 256
+}
+
 test "a fixed reach never changes" {
   var throttle = Throttle(max_reach: 5, is_fixed: true)
   expect throttle.after(each(Outcome.all)) == 5

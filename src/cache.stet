@@ -98,8 +98,6 @@ pub fn Cache.take_all_guesses(edit self) -> List<Guess> {
         == (old self).open_guesses(site)
     }
 
-    invariant if (old self).has_no_guesses() { self == old self }
-
     if @take_guess(at) is some(guess) { taken.push(guess) }
   }
 

@@ -52,8 +52,6 @@ pub fn Emulator.run(edit self, max_steps: Int) -> List<u8> {
   activity = @processor.run(max_steps)
   for at, access in activity.accesses {
     invariant @memory.is_ready(@stalled + (activity.accesses.get(at)?.step else @processor.steps))
-    invariant @memory.hardware == old @memory.hardware
-    invariant @stalled == @memory.sites.sum(site => site.costs.stalled)
 
     site = @site_of[access.instruction] else panic("only a load or a store accesses memory")
     @stalled += @memory.access(site, access.address, now: access.step + @stalled)

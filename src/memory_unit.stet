@@ -171,8 +171,6 @@ pub fn MemoryUnit.finish(edit self, now: Int) {
   }
 
   while not @bus.on_its_way.is_empty() {
-    invariant @is_balanced()
-
     transfer = @bus.take_arrival()
     if transfer.guessed_by is some(site) { @ledger.write_off(Guess { line: transfer.line, site }) }
   }

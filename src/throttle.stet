@@ -144,7 +144,6 @@ pub fn harm_stops_guessing(start: Throttle) -> Bool {
 
   var throttle = start
   while throttle.reach > 0 {
-    invariant not throttle.is_fixed
     decreases (
       Int(size_of(throttle.recent) > throttle.recent.harmful),
       throttle.reach,

@@ -31,5 +31,6 @@
 - A program that faults or is stopped still gets its report. The instruction that faulted isn't counted.
 - Dividing by zero, an unaligned word, using a device the wrong way round and running past the last instruction are faults. A shift uses the low 5 bits of its count.
 - A program that never halts runs until it's interrupted, with no report, unless `--max-steps` is given.
+- `halt` counts as an instruction. If it's the last one that `--max-steps` allows, the program has halted, and wasn't stopped.
 - `run` and `list` read a file as source if its name ends in `.asm`, and otherwise as a byte program.
 - A constant can only use names that are defined above it.

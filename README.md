@@ -86,17 +86,25 @@ With the default hardware it runs about 75 to 500 million instructions a second.
 
 ## What's proved, and what's tested
 Proved, for any run in which the emulator itself doesn't crash:
-- Whatever the memory unit does, the registers, RAM, input position, faults and output are those of the processor running alone. So no guess faults, touches a device or changes a result.
-- The bus never starts a guess while a real request is waiting.
-- No line has two requests at once, whether they're waiting or on their way.
-- When a run ends, each load's four outcomes add up to the guesses that it issued.
-- If at least 4 of the 16 outcomes in a review are harmful, the reach is halved, unless it's fixed. A reach never passes its limit.
+
+| What's proved | Where the proof stops |
+|-|-|
+| Whatever the memory unit does, the registers, RAM, input position, faults and output are those of the processor running alone. So no guess faults, touches a device or changes a result. | What the instructions do, and printing the output, are only tested. |
+| The bus never starts a guess while a real request is waiting. No access stalls for as long as the latency plus the interval. | The exact stall is only tested. |
+| No line has two requests at once, whether they're waiting or on their way. | That a cached line isn't guessed is only tested. |
+| In the run that's reported, each load's four outcomes add up to the guesses that it issued. A guess stays with the load that it was queued for. | That it's queued for the right load, and which outcome it gets, are only tested. |
+| An outcome changes a reach only at a review, and then by the rule above. A reach never passes its limit, and a fixed one never changes. A load that isn't fixed pauses if it's given nothing but harmful outcomes, and has a reach of 1 again within 16,384 runs. | That the load's outcomes and runs are passed on to be counted, which outcomes are skipped, each pause's length, and that guesses keep within the reach are only tested. |
+| Each access adds a *no guesses* stall that depends only on the cache's shape, the latency and the lines that the program has used. With `--reach 0`, it stalls for exactly that long. | The cache's choice of what to evict, the counts of misses, and the split into saved, crowding and bus are only tested. |
+| The instructions' counts add up to the steps taken, and the loads' and stores' stalls to the cycles stalled. | Adding them up by routine is only tested. |
+| The run that's reported took at most `--max-steps` instructions, and exactly that many if it was stopped. Its caches, bus and loads were built with the values of `--sets`, `--ways`, `--latency`, `--interval`, `--queue`, `--reach` and `--fixed`. | Reading the command line, and the defaults, are only tested. |
 
 It's also proved that no file can crash the reader of byte programs.
 
-Only tested:
-- Which outcome each guess gets, every stall, what's learned, which outcomes go into a review, and the rest of the reach's rules. They're compared with a plain model that ticks through every cycle.
-- That the *no guesses* numbers match a real run with `--reach 0`.
-- The instructions, the assembler and the printed report.
+Nothing is proved of the printed report, the trace, what's learned or the assembler. The tests compare these with plain versions that share no code with the real ones:
+- Random code runs on a plain processor, a step at a time.
+- Random accesses run on a memory unit that ticks through every cycle, which gives each stall, outcome, reach, pattern and event.
+- Random programs run through the whole command with random options. Every cell of the report and the trace has to match, and the *no guesses* columns have to match a second run with guessing off.
 
-Indexes and counters in the rest of the program are checked as it runs.
+Two reports are also worked by hand, and the sample at the top of this page is compared with the tool's output.
+
+Indexes and counters in the rest of the program are checked as it runs, and a failed check ends it with exit code 101.

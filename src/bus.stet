@@ -43,6 +43,7 @@ pub spec fn Bus.is_ready(self, now: Int) -> Bool {
   @waiting_real is none and @free_at < now + @interval
 }
 
+// A line that's asked for in cycle `now` would start at once, and nothing else is on its way.
 pub spec fn Bus.is_idle(self, now: Int) -> Bool {
   not @has_waiting() and @on_its_way.is_empty() and @free_at <= now
 }

@@ -81,7 +81,8 @@ spec fn MemoryUnit.is_balanced(self) -> Bool {
   }
 }
 
-// What holds between accesses, if the last one ended by cycle `now`.
+// What holds between accesses, if the last one ended by cycle `now`. With guessing off, the bus is
+// then idle, and the two caches agree.
 pub spec fn MemoryUnit.is_ready(self, now: Int) -> Bool {
   @bus.is_ready(now)
     and if @hardware.max_reach == 0 {

@@ -93,14 +93,14 @@ Proved, for any run in which the emulator itself doesn't crash:
 | The bus never starts a guess while a real request is waiting. No access stalls for as long as the latency plus the interval. | The exact stall is only tested. |
 | No line has two requests at once, whether they're waiting or on their way. | That a cached line isn't guessed is only tested. |
 | In the run that's reported, each load's four outcomes add up to the guesses that it issued. A guess stays with the load that it was queued for. | That it's queued for the right load, and which outcome it gets, are only tested. |
-| An outcome changes a reach only at a review, and then by the rule above. A reach never passes its limit, and a fixed one never changes. A load that isn't fixed pauses if it's given nothing but harmful outcomes, and has a reach of 1 again within 16,384 runs. | That the load's outcomes and runs are passed on to be counted, which outcomes are skipped, each pause's length, and that guesses keep within the reach are only tested. |
+| An outcome changes a reach only at a review, and then by the rule above. A reach never passes its limit, and a fixed one never changes. A load that isn't fixed stops guessing if it's given nothing but harmful outcomes. Unless guessing is off, it has a reach of 1 again within 16,384 runs. | That the load's outcomes and runs are passed on to be counted, which outcomes are skipped, each pause's length, and that guesses keep within the reach are only tested. |
 | Each access adds a *no guesses* stall that depends only on the cache's shape, the latency and the lines that the program has used. With `--reach 0`, it stalls for exactly that long. | The cache's choice of what to evict, the counts of misses, and the split into saved, crowding and bus are only tested. |
 | The instructions' counts add up to the steps taken, and the loads' and stores' stalls to the cycles stalled. | Adding them up by routine is only tested. |
 | The run that's reported took at most `--max-steps` instructions, and exactly that many if it was stopped. Its caches, bus and loads were built with the values of `--sets`, `--ways`, `--latency`, `--interval`, `--queue`, `--reach` and `--fixed`. | Reading the command line, and the defaults, are only tested. |
 
 It's also proved that no file can crash the reader of byte programs.
 
-Nothing is proved of the printed report, the trace, what's learned or the assembler. The tests compare these with plain versions that share no code with the real ones:
+Nothing is proved of the printed report, the trace, what's learned or the assembler. Besides examples, the tests use plain versions that call none of the emulator's code:
 - Random code runs on a plain processor, a step at a time.
 - Random accesses run on a memory unit that ticks through every cycle, which gives each stall, outcome, reach, pattern and event.
 - Random programs run through the whole command with random options. Every cell of the report and the trace has to match, and the *no guesses* columns have to match a second run with guessing off.

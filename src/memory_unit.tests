@@ -107,6 +107,19 @@ test "a load whose guesses crowd out another's line backs off" {
   expect fixed.ledger.tallies[streaming].outcomes == Outcomes { harmful: 79, unused: 1 }
 }
 
+test "a load that goes round an array that fills the cache backs off, though most guesses are used" {
+  // Guesses past the array's end push out its beginning, which later guesses then bring back.
+  (ways, max_reach) = each((8, 2), (4, 16))
+  hardware = Hardware { ..roomy, sets: 64, ways, queue_size: 16, max_reach }
+  accesses = stream(List.filled_by(300 * 64 * ways, at => at % (64 * ways)))
+  adaptive = play(hardware, gap: 3, accesses).1
+  expect adaptive.ledger.throttles[streaming].back_offs > 0
+
+  fixed = play(Hardware { ..hardware, is_reach_fixed: true }, gap: 3, accesses).1
+  harm = adaptive.sites[streaming].costs.lost_to_crowding
+  expect harm < fixed.sites[streaming].costs.lost_to_crowding / 2
+}
+
 fn model_of(hardware: Hardware) -> Model {
   settings = model.Settings {
     sets: hardware.sets,

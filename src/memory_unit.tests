@@ -120,6 +120,50 @@ test "a load that goes round an array that fills the cache backs off, though mos
   expect harm < fixed.sites[streaming].costs.lost_to_crowding / 2
 }
 
+// One pass over an array of `size` bytes, in which each load reads a part in its own stride.
+fn pass_over(edit rng: random.Rng, size: Int, loads: Int) -> List<(Int, Int)> {
+  var accesses = List<(Int, Int)>()
+  for site in 0..loads {
+    stride = workloads.pick(edit rng, [16, 40, 64, 128])
+    part = List.filled_by(size / loads / stride, at => (site, site * size / loads + at * stride))
+    accesses += if rng.below(2) == 0 { part } else { part.reversed() }
+  }
+
+  accesses
+}
+
+// This doesn't depend on how a review judges guesses. If the data fits in the cache, nothing
+// after the first pass can be gained by guessing, and so whatever a load wastes is pure loss.
+test "a load that has nothing to gain soon pauses, if it goes on wasting guesses" (seed: Int) {
+  set_time_limit(120s)
+  var rng = random.new(seed)
+  hardware = Hardware {
+    ..workloads.hardware(edit rng),
+    ways: workloads.pick(edit rng, [1, 2, 4, 8, 16]),
+    max_reach: 1 + rng.below(16),
+    is_reach_fixed: false,
+  }
+
+  loads = 1 + rng.below(3)
+  pass = pass_over(edit rng, 64 * (hardware.sets * hardware.ways - rng.below(2)), loads)
+  gap = workloads.pick(edit rng, [1, 3, 40])
+
+  // A reach of 16 is halved five times. Before that, one review may be under way, and the outcomes
+  // of one more may be skipped.
+  max_wasted = 7 * 16
+  var unit = MemoryUnit(hardware, [true, true, true], Trace(0)), now = 0, excused = [0; 3]
+  for round in 0..150 {
+    for (site, address) in pass {
+      now += unit.access(site, address, now) + gap
+      for load, tally in unit.ledger.tallies {
+        wasted = tally.outcomes.harmful + tally.outcomes.unused
+        if round == 0 or unit.ledger.throttles[load].reach == 0 { excused[load] = wasted }
+        expect wasted - excused[load] <= max_wasted
+      }
+    }
+  }
+}
+
 fn model_of(hardware: Hardware) -> Model {
   settings = model.Settings {
     sets: hardware.sets,

@@ -59,7 +59,7 @@ A second cache that never guesses runs beside the real one, and gives the *no gu
 - **The cache** has `--sets` (64) sets of `--ways` (4) lines of 64 bytes, and evicts the least recently used.
 - **The bus** starts at most one line every `--interval` (10) cycles, which arrives `--latency` (100) cycles later. Up to `--queue` (16) guesses wait for it in order, behind any real request.
 - **Learning.** Each load remembers the last 16 differences between its addresses. Once a run of 1 to 16 differences has come twice in a row, the load follows it ahead, and guesses the lines that it crosses, until the pattern breaks.
-- **Reach** is how many lines ahead a load guesses. It starts at 2, and is reviewed after every 16 outcomes. It's halved if 4 were harmful or fewer than 8 were used. Otherwise it's doubled, up to `--reach` (16), if 12 were used and more were late than harmful. At 0 the load pauses, and later tries again.
+- **Reach** is how many lines ahead a load guesses. It starts at 2, and is reviewed after every 16 outcomes. It's halved if 4 were harmful or fewer than 8 were used. Otherwise it's doubled, up to `--reach` (16), if 12 were used and more were late than harmful. At 0 the load pauses, and later tries again. A used guess is left out of the review if its line would have been a hit with no guessing, since it only brought back what guesses had pushed out.
 
 ## Writing programs
 There are 16 registers of 32 bits. `r0` is always 0, and `call` leaves its return address in `r15`. Arithmetic is unsigned, and wraps.

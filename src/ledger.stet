@@ -57,6 +57,13 @@ pub fn Ledger.settle(edit self, guess: Guess, outcome: Outcome) {
   }
 }
 
+// Settles a guess that the program has asked for. If the line would have been a hit with no
+// guessing, the guess only brought back what guesses had pushed out. That's left out of the review,
+// or a load could earn its reach by mending its own harm.
+pub fn Ledger.settle_used(edit self, guess: Guess, outcome: Outcome, is_plain_hit: Bool) {
+  if is_plain_hit { @count(guess, outcome) } else { @settle(guess, outcome) }
+}
+
 // Settles a guess that's left when the run ends. That isn't its load's fault, so the reach stays.
 pub fn Ledger.write_off(edit self, guess: Guess) { @count(guess, :unused) }
 

@@ -141,11 +141,12 @@ pub fn MemoryUnit.access(edit self, site: Size, address: RamAddress, now: Int) -
   @catch_up(now)
   line = line_of(address)
   plain_stall = @access_plainly(line)
-  is_hit = @look_up(line)
+  is_plain_hit = plain_stall == 0
+  is_hit = @look_up(line, is_plain_hit)
   if not is_hit {
-    @ledger.trace.note(if plain_stall == 0 { :crowded_out } else { :missed }, line, site)
-    if plain_stall == 0 { @blame_crowding(line) }
-    @request(line, now)
+    @ledger.trace.note(if is_plain_hit { :crowded_out } else { :missed }, line, site)
+    if is_plain_hit { @blame_crowding(line) }
+    @request(line, now, is_plain_hit)
   }
 
   spec due = @bus.arrival_of(line)
@@ -197,12 +198,12 @@ fn MemoryUnit.access_plainly(edit self, line: Line) -> Int {
   @hardware.latency
 }
 
-fn MemoryUnit.look_up(edit self, line: Line) -> Bool {
+fn MemoryUnit.look_up(edit self, line: Line, is_plain_hit: Bool) -> Bool {
   claim result == (old @cache).has(line)
   claim @cache == if result { after_use(old @cache, line) } else { old @cache }
 
   lookup = @cache.touch(line)
-  if lookup is :first_use(guess) { @ledger.settle(guess, :timely) }
+  if lookup is :first_use(guess) { @ledger.settle_used(guess, :timely, is_plain_hit) }
   lookup is not :miss
 }
 
@@ -213,7 +214,7 @@ fn MemoryUnit.blame_crowding(edit self, line: Line) {
   if @cache.take_oldest_guess(line) is some(guess) { @ledger.settle(guess, :harmful) }
 }
 
-fn MemoryUnit.request(edit self, line: Line, now: Int) {
+fn MemoryUnit.request(edit self, line: Line, now: Int, is_plain_hit: Bool) {
   proved require @bus.is_ready(now)
     and every transfer in @bus.on_its_way { transfer.arrives_at > now }
 
@@ -227,7 +228,7 @@ fn MemoryUnit.request(edit self, line: Line, now: Int) {
   match @bus.request(line, now) {
     :queued => {}
     :replaced(guess) => @ledger.drop(guess)
-    :caught_up(guess) => @ledger.settle(guess, :late)
+    :caught_up(guess) => @ledger.settle_used(guess, :late, is_plain_hit)
   }
 }
 

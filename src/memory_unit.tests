@@ -109,9 +109,11 @@ test "a load whose guesses crowd out another's line backs off" {
 
 test "a load that goes round an array that fills the cache backs off, though most guesses are used" {
   // Guesses past the array's end push out its beginning, which later guesses then bring back.
+  // It takes a few hundred passes for the load's pauses to grow to their full length.
+  set_time_limit(120s)
   (ways, max_reach) = each((8, 2), (4, 16))
   hardware = Hardware { ..roomy, sets: 64, ways, queue_size: 16, max_reach }
-  accesses = stream(List.filled_by(300 * 64 * ways, at => at % (64 * ways)))
+  accesses = stream(List.filled_by(2000 * 64 * ways, at => at % (64 * ways)))
   adaptive = play(hardware, gap: 3, accesses).1
   expect adaptive.ledger.throttles[streaming].back_offs > 0
 

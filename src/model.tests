@@ -105,7 +105,7 @@ pub fn Model.access(edit self, site: Int, is_load: Bool, address: Int) -> Int {
 
   if @cache[set].find_where(e => e.line == line) is some(at) {
     entry = @cache[set].remove(at)
-    @settle(entry, "timely")
+    if was_plain_hit { @record(entry, "timely") } else { @settle(entry, "timely") }
     @cache[set].push(Entry { line, way: entry.way })
   } else {
     @note(line, site, if was_plain_hit { "miss, crowded out by guesses" } else { "miss" })
@@ -114,7 +114,7 @@ pub fn Model.access(edit self, site: Int, is_load: Bool, address: Int) -> Int {
       @cache[set][at].owner = none
     }
 
-    @ask_for(line)
+    @ask_for(line, was_plain_hit)
   }
 
   if is_load { @predict(site, address) }
@@ -123,9 +123,9 @@ pub fn Model.access(edit self, site: Int, is_load: Bool, address: Int) -> Int {
   @now - began
 }
 
-fn Model.ask_for(edit self, line: Int) {
+fn Model.ask_for(edit self, line: Int, was_plain_hit: Bool) {
   if @flying.find_where(e => e.line == line) is some(at) {
-    @settle(@flying[at], "late")
+    if was_plain_hit { @record(@flying[at], "late") } else { @settle(@flying[at], "late") }
     @flying[at].owner = none
     return
   }

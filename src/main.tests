@@ -126,6 +126,16 @@ test "a program reads a file, standard input or nothing" with scenarios {
   })
 }
 
+test "a program ends even if its input never does" with scenarios {
+  with_tool(() => {
+    write_file("a.asm", "f: load r1, [input]\nstore r1, [print]\nhalt")
+    process = start_command("run a.asm --input -")
+    process.type_text("y\n".repeat(20_000))
+    expect process.wait_for_exit(1m) == 0
+    expect process.stdout().starts_with("121\n")
+  })
+}
+
 test "a program that doesn't halt exits with 1, and says where it was" with scenarios {
   with_tool(() => {
     (source, message) = each(

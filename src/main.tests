@@ -136,6 +136,35 @@ test "a program ends even if its input never does" with scenarios {
   })
 }
 
+test "a run gets its input in order, and only waits for what it could soon read" (seed: Int)
+    with scenarios {
+  set_time_limit(120s)
+  var rng = random.new(seed)
+  steps = 1 + rng.below(50_000)
+  is_left_open = rng.below(2) == 0
+  size = if is_left_open { steps + rng.below(100) } else { rng.below(steps + 100) }
+  input = List.filled_by(size, _ => u8(rng.below(255)))
+
+  // Each time around, the program reads `loads` bytes and writes the last, or 255 after the end.
+  loads = pick(edit rng, [1, 2, 50, 400])
+  source = "f:\n{"load r1, [input]\n".repeat(loads)}store r1, [output]\njump f"
+  rounds = (steps + 1) / (loads + 2)
+  expected = List.filled_by(rounds, round => input.get((round + 1) * loads - 1) else 255)
+  pieces = input.chunks(pick(edit rng, [700, 4096, 50_000]))
+  with_tool(() => {
+    write_file("a.asm", source)
+    process = start_command("run a.asm --input - --max-steps {steps}")
+    for piece in pieces {
+      process.type_bytes(piece)
+      _ = process.wait_for_exit(1ms)
+    }
+
+    if not is_left_open { process.close_input() }
+    expect process.wait_for_exit(1m) == 1
+    expect process.stdout_bytes().starts_with(expected)
+  })
+}
+
 test "a program that doesn't halt exits with 1, and says where it was" with scenarios {
   with_tool(() => {
     (source, message) = each(

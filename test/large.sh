@@ -51,3 +51,18 @@ expect_balanced out 100000
 "$PROGRAM" list many_loads.bin > listed.asm
 "$PROGRAM" assemble listed.asm -o listed.bin
 cmp many_loads.bin listed.bin
+
+# Skips 40,000 bytes of input at one for each instruction, and then echoes the next 50,000. Nearly
+# all of the 100 MB that it's offered has to be left in the pipe, and so not held in memory.
+awk 'BEGIN {
+  print "main:"
+  for (n = 0; n < 40000; n++) print "load r1, [input]"
+  print "set r2, 50000\n.next: load r1, [input]\nstore r1, [output]"
+  print "sub r2, r2, 1\nbne r2, r0, .next\nhalt"
+}' > echo.asm
+seq 100000 > numbers
+{ cat numbers; head -c 100000000 /dev/zero; } | {
+  "$PROGRAM" run echo.asm --input - > out
+  [ "$(wc -c)" -ge 100000000 ]
+}
+head -c 90000 numbers | tail -c 50000 | cmp -n 50000 - out

@@ -31,6 +31,7 @@
 - A program that faults or is stopped still gets its report. The instruction that faulted isn't counted.
 - Dividing by zero, an unaligned word, using a device the wrong way round and running past the last instruction are faults. A shift uses the low 5 bits of its count.
 - A program that never halts runs until it's interrupted, with no report, unless `--max-steps` is given.
+- `--input` may be endless. It's read ahead of the program, so the run waits for a pipe or a terminal until it has 16,384 unread bytes, a byte for each step that's left, or the input's end. If a read fails partway, the run ends with exit code 2 and no report.
 - `halt` counts as an instruction. If it's the last one that `--max-steps` allows, the program has halted, and wasn't stopped.
 - `run` and `list` read a file as source if its name ends in `.asm`, and otherwise as a byte program.
 - A constant can only use names that are defined above it.

@@ -16,12 +16,7 @@ pub type Emulator {
   // Every cycle that's stalled is charged to a load or a store.
   claim @stalled == @memory.sites.sum(site => site.costs.stalled)
 
-pub fn Emulator.new(
-  code: [Instruction],
-  take input: List<u8>,
-  hardware: Hardware,
-  take trace: Trace,
-) -> Emulator {
+pub fn Emulator.new(code: [Instruction], hardware: Hardware, take trace: Trace) -> Emulator {
   var site_of = List<Size?>(), are_loads = List<Bool>()
   for instruction in code {
     if instruction.opcode.form is :memory {
@@ -32,14 +27,12 @@ pub fn Emulator.new(
     }
   }
 
-  Emulator {
-    processor: Processor(code, input),
-    memory: MemoryUnit(hardware, are_loads, trace),
-    site_of,
-  }
+  Emulator { processor: Processor(code), memory: MemoryUnit(hardware, are_loads, trace), site_of }
 }
 
 pub fn Emulator.cycles(self) -> Int { @processor.steps + @stalled }
+
+pub fn Emulator.add_input(edit self, bytes: [u8]) { @processor.add_input(bytes) }
 
 // Runs at most `max_steps` more instructions, and returns what they wrote to the output devices.
 pub fn Emulator.run(edit self, max_steps: Int) -> List<u8> {

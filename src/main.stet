@@ -108,12 +108,23 @@ fn assemble(source: cli.File, out: cli.File) {
   }
 }
 
-fn read_input(file: cli.FileOrDash?) -> List<u8> {
-  named = file else return []
-  io.reader_or_stdin(named.path()).read_all() catch e { fail Failure.bad_input(e.unquoted()) }
+fn open_input(file: cli.FileOrDash?) -> io.Reader? {
+  named = try file
+  io.reader_or_stdin(named.path()) catch e { fail Failure.bad_input(e.unquoted()) }
 }
 
-// Output is printed after each slice, so a long run shows progress and takes no more memory.
+// Supplies as much input as this many steps could read, which is a byte each. `input` becomes none
+// at its end, since a terminal would wait for more if it were asked again.
+fn supply_input(edit emulator: Emulator, edit input: io.Reader?, steps: Int) {
+  while emulator.processor.unread_input() < steps {
+    edit reader = input else return
+    next = reader.next() catch e { fail Failure.bad_input(e.unquoted()) }
+    if next is some(bytes) { emulator.add_input(bytes) } else { input = none }
+  }
+}
+
+// Input is read before each slice and output is printed after it, so a long run shows progress and
+// takes no more memory.
 const steps_per_slice = 16_384
 
 fn run(file: cli.File, options: Run) {
@@ -133,14 +144,17 @@ fn run(file: cli.File, options: Run) {
 
   loaded = read_program(file)
   trace = Trace(options.trace, options.trace_from)
-  var emulator = Emulator(loaded.code(), read_input(options.input), options.hardware(), trace)
+  var input = open_input(options.input)
+  var emulator = Emulator(loaded.code(), options.hardware(), trace)
   var last_byte: u8? = none
   max_steps = options.max_steps else Int.max_value()
   while emulator.processor.status is :running and emulator.processor.steps < max_steps {
     invariant 0 <= emulator.processor.steps <= max_steps
     invariant options.describe(emulator.memory.hardware)
 
-    output = emulator.run(min(steps_per_slice, max_steps - emulator.processor.steps))
+    steps = min(steps_per_slice, max_steps - emulator.processor.steps)
+    supply_input(edit emulator, edit input, steps)
+    output = emulator.run(steps)
     last_byte = output.last() else continue
     print(output)
   }

@@ -37,8 +37,7 @@ pub type Processor {
   code: List<Instruction>,
   registers: [u32; register_count] = [0; register_count],
   ram: List<u8>,
-  input: List<u8>,
-  input_position: Size = 0,
+  input: Deque<u8> = Deque(),  // What has been supplied and not yet read.
   pub readonly status: Status = :running,
   pub readonly counter: Size = 0,  // The next instruction, or the one that faulted.
   pub readonly steps: Int = 0,
@@ -46,8 +45,16 @@ pub type Processor {
 }
   claim @steps == @runs.sum()
 
-pub fn Processor.new(take code: List<Instruction>, take input: List<u8>) -> Processor {
-  Processor { runs: List.filled(code.size, 0), code, ram: List.filled(ram_size, u8(0)), input }
+pub fn Processor.new(take code: List<Instruction>) -> Processor {
+  Processor { runs: List.filled(code.size, 0), code, ram: List.filled(ram_size, u8(0)) }
+}
+
+pub fn Processor.unread_input(self) -> Size { @input.size }
+
+// A load that finds no input left takes that for its end, so supply it before the steps that could
+// read it.
+pub fn Processor.add_input(edit self, bytes: [u8]) {
+  for byte in bytes { @input.push_back(byte) }
 }
 
 // Runs until the program stops, or has taken `max_steps` more steps.
@@ -133,8 +140,7 @@ inline fn Processor.load(edit self, address: u32, width: Width, edit activity: A
   }
 
   if address != input_device { fail Fault.bad_read(address) }
-  byte = @input.get(@input_position) else return end_of_input
-  @input_position += 1
+  byte = @input.pop_front() else return end_of_input
   byte
 }
 

@@ -4,7 +4,9 @@ import ./instructions
 import ./plain_processor { Operation, PlainProcessor }
 
 fn processor_for(body: Str, input: Str = "") -> Processor {
-  Processor(assembler.assemble("main:\n{body}").code(), input.bytes)
+  var processor = Processor(assembler.assemble("main:\n{body}").code())
+  processor.add_input(input)
+  processor
 }
 
 // Runs the lines, which are split at " / ", and returns r1.

@@ -35,3 +35,10 @@ printf A | expect_exit 1 "$PROGRAM" run greet.bin --input -
 [ "$(head -n 1 out)" = 65 ]
 expect_text out 'Guesses made by each load'
 expect_text err "fault at main+2: there's nothing to read at 0x2000000"
+
+# A byte program can be saved to a pipe.
+mkfifo pipe
+timeout 20 cat pipe > piped.bin &
+expect_exit 0 "$PROGRAM" assemble greet.asm -o pipe
+wait
+cmp greet.bin piped.bin

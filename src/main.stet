@@ -102,7 +102,7 @@ fn assemble(source: cli.File, out: cli.File) {
       fail Failure.bad_input("--out would overwrite the source")
     }
 
-    io.save(out.path(), bytes)
+    io.save_or_print(out.path(), add => add(bytes))
   } catch io.Error(e) {
     fail Failure.write_failed(e.unquoted())
   }

@@ -82,18 +82,18 @@ Code is kept apart from the 16 MiB of RAM, which starts as zeros. Three uncached
 | `output` | 0x1000004 | A store writes a byte. |
 | `print` | 0x1000008 | A store writes a decimal number and a newline. |
 
-With the default hardware it runs about 75 to 500 million instructions a second. Ways and lines in flight are searched one by one, so thousands of either make it much slower.
+With the default hardware it runs about 75 to 500 million instructions a second. Ways and lines in flight are searched one by one, so thousands of either make it much slower: reading all of RAM takes seconds with 4,096 ways, and minutes with 262,144.
 
 ## What's proved, and what's tested
 Proved, for any run in which the emulator itself doesn't crash:
 
 | What's proved | Where the proof stops |
 |-|-|
-| Whatever the memory unit does, the registers, RAM, input position, faults and output are those of the processor running alone. So no guess faults, touches a device or changes a result. | What the instructions do, and printing the output, are only tested. |
+| Whatever the memory unit does, the registers, RAM, unread input, faults and output are those of the processor running alone. So no guess faults, touches a device or changes a result. | What the instructions do, reading the input and printing the output are only tested. |
 | The bus never starts a guess while a real request is waiting. No access stalls for as long as the latency plus the interval. | The exact stall is only tested. |
 | No line has two requests at once, whether they're waiting or on their way. | That a cached line isn't guessed is only tested. |
 | In the run that's reported, each load's four outcomes add up to the guesses that it issued. A guess stays with the load that it was queued for. | That it's queued for the right load, and which outcome it gets, are only tested. |
-| An outcome changes a reach only at a review, and then by the rule above. A reach never passes its limit, and a fixed one never changes. A load that isn't fixed stops guessing if it's given nothing but harmful outcomes. Unless guessing is off, it has a reach of 1 again within 16,384 runs. | That the load's outcomes and runs are passed on to be counted, which outcomes are skipped, each pause's length, and that guesses keep within the reach are only tested. |
+| An outcome changes a reach only at a review, and then by the rule above. A reach never passes its limit, and a fixed one never changes. A load that isn't fixed stops guessing if it's given nothing but harmful outcomes. Unless guessing is off, it has a reach of 1 again within 16,384 runs. | That the load's outcomes and runs are passed on to be counted, which outcomes are left out of a review, each pause's length, and that guesses keep within the reach are only tested. |
 | Each access adds a *no guesses* stall that depends only on the cache's shape, the latency and the lines that the program has used. With `--reach 0`, it stalls for exactly that long. | The cache's choice of what to evict, the counts of misses, and the split into saved, crowding and bus are only tested. |
 | The instructions' counts add up to the steps taken, and the loads' and stores' stalls to the cycles stalled. | Adding them up by routine is only tested. |
 | The run that's reported took at most `--max-steps` instructions, and exactly that many if it was stopped. Its caches, bus and loads were built with the values of `--sets`, `--ways`, `--latency`, `--interval`, `--queue`, `--reach` and `--fixed`. | Reading the command line, and the defaults, are only tested. |
@@ -104,6 +104,8 @@ Nothing is proved of the printed report, the trace, what's learned or the assemb
 - Random code runs on a plain processor, a step at a time.
 - Random accesses run on a memory unit that ticks through every cycle, which gives each stall, outcome, reach, pattern and event.
 - Random programs run through the whole command with random options. Every cell of the report and the trace has to match, and the *no guesses* columns have to match a second run with guessing off.
+
+Backing off isn't proved to make guessing pay. It's tested, on random loops over data that fits in the cache, that a load which gains nothing soon pauses if it keeps wasting guesses.
 
 Two reports are also worked by hand, and the sample at the top of this page is compared with the tool's output.
 

@@ -1,13 +1,7 @@
 # Notes
 
 ## Open questions about the spec
-- **What makes a guess harmful?** SPEC.md doesn't say. Here, a guess is harmful if it's still unused and taking up room in a cache set when the program misses a line of that set that it would have hit with no guessing. A wrong guess that only delays a real request on the bus is unused, and the delay is reported in cycles.
-- **What if a guess does harm, and is used afterwards?** It may have only one outcome, so the first one stands. A stream that runs beside a busy array can thus have 40% of its guesses called harmful, and back off, though it uses them all. The alternative is to settle a guess only when it's used or evicted.
-- **When is a guess issued?** When it starts on the bus. One that never gets that far is reported as dropped, and has no outcome.
-- **Should a review weigh the cycles that a guess cost?** It counts guesses, so up to 3 harmful ones in 16 pass, though each can cost a miss for every way of its set, and a paused load does harm again each time that it retries. 2,000 passes over a 16 KiB array, a line at a time, lose 9% by default, 40% with `--sets 16 --ways 16`, and 655% with `--sets 1 --ways 256`. The alternative is to back off as soon as a load has cost more than it saved.
-- **Should a load be credited for mending another load's harm?** A guess that brings back a crowded-out line is left out of the review, whichever load crowded it out. So some loops that share a nearly full cache run slower than they could. The alternative is to remember whose guess evicted each line.
-- **Should a wrong guess count before it's evicted?** Until then it has no outcome, so in a large cache a load can waste the bus and never back off. With `--interval 100`, reading three lines from each of 20,000 random records loses 0.4% in the default cache, and 42% in one of 16 MiB. The alternative is to call a guess unused after some time.
-- **Should an interrupted run get its report?** It doesn't, so a program that never halts needs `--max-steps`.
+None.
 
 ## Rules that must always hold
 1. A guess never faults or touches a device.
@@ -17,8 +11,17 @@
 5. A line that's already on its way isn't requested again.
 6. A load whose guesses crowd out useful data backs off.
 7. The cycles reported for "without guesses" are what the program really takes with guessing off.
+8. For every load and store, the `--blame` rows that name it as the access add up to exactly its saved, crowding and bus. No cycle is charged twice or left out.
+9. `--blame` only adds its table to what a run prints.
+10. A load whose limit is 0 issues no guess, and is charged nothing.
 
 ## Other rules that a user would notice
+- A guess is harmful if it's still unused and taking up room in a cache set when the program misses a line of that set that it would have hit with no guessing. A wrong guess that only delays a real request on the bus is unused, and the delay is reported in cycles.
+- A guess's first outcome stands, so one that does harm and is used afterwards is harmful.
+- A guess is issued when it starts on the bus. One that never gets that far is dropped, and has no outcome.
+- A review counts guesses and not cycles.
+- A used guess that brought back a crowded-out line is left out of the review, whichever load crowded it out.
+- A wrong guess has no outcome until it's evicted, does harm or the run ends.
 - Only loads guess. A store fetches its line as a load does, and can use a load's guess.
 - Fetching instructions, using a device and writing back an evicted line take no extra cycles and no bandwidth.
 - A routine's cycles leave out those of the routines that it calls.
@@ -34,9 +37,14 @@
 - After a review raises a load's reach to N, its next N outcomes are left out of its review.
 - A pause lasts for 256 runs of the load, and doubles with each pause up to 16,384, until a review doesn't back off. The load starts again with a reach of 1.
 - Guesses that are left when the run ends don't change any reach.
-- A program that faults or is stopped still gets its report. The instruction that faulted isn't counted.
+- `--blame` charges saved cycles to the load whose guess brought or is bringing the line, even a harmful guess, and bus cycles to the load whose guess last started before the miss.
+- It charges a crowded-out miss's whole stall to the load whose guess the miss makes harmful, or else to that of the set's oldest guessed line that's still unused. That holds even if a guess is bringing the line back, or the miss also waits for the bus.
+- `--reach-for NAME=N` stands in for `--reach` at a load, or at every load of a routine. A load's own name wins, in either order.
+- NAME has to be spelled as the report has it, so `scan+05` matches nothing. A NAME is refused if it's given twice, even with the same N. A routine's name is accepted even if all its loads have their own.
+- If a byte program repeats a routine's name, a NAME covers every load that it fits, and `--blame` keeps their rows apart.
+- A program that faults or is stopped still gets its report, with any `--blame` table. The instruction that faulted isn't counted.
 - Dividing by zero, an unaligned word, using a device the wrong way round and running past the last instruction are faults. A shift uses the low 5 bits of its count.
-- A program that never halts runs until it's interrupted, with no report, unless `--max-steps` is given.
+- An interrupted run gets no report, so a program that never halts needs `--max-steps`.
 - `--input` may be endless. It's read ahead of the program, so the run waits for a pipe or a terminal until it has 16,384 unread bytes, a byte for each step that's left, or the input's end. If a read fails partway, the run ends with exit code 2 and no report.
 - `halt` counts as an instruction. If it's the last one that `--max-steps` allows, the program has halted, and wasn't stopped.
 - `run` and `list` read a file as source if its name ends in `.asm`, and otherwise as a byte program.

@@ -21,8 +21,8 @@ pub spec fn Ledger.open_guesses(self, site: Int) -> Int {
   tally.issued - (outcomes.timely + outcomes.late + outcomes.unused + outcomes.harmful)
 }
 
-pub fn Ledger.new(sites: Size, throttle: Throttle, take trace: Trace) -> Ledger {
-  Ledger { tallies: List.filled(sites, Tally {}), throttles: List.filled(sites, throttle), trace }
+pub fn Ledger.new(take throttles: List<Throttle>, take trace: Trace) -> Ledger {
+  Ledger { tallies: List.filled(throttles.size, Tally {}), throttles, trace }
 }
 
 // Counts one run of a load, which reads this line, and returns how far it may guess ahead.

@@ -19,7 +19,14 @@ pub data Hardware {
   queue_size: QueueSize,
   max_reach: Reach,
   is_reach_fixed: Bool = false,
+  own_limits: Map<Size, Reach> = Map(),  // By site, for the loads that don't go by `max_reach`.
 } where interval <= latency and sets * ways <= line_count
+
+pub fn Hardware.limit_of(self, site: Size) -> Reach { @own_limits.get(site) else @max_reach }
+
+spec fn Hardware.is_guessing_off(self) -> Bool {
+  @max_reach == 0 and every _, limit in @own_limits { limit == 0 }
+}
 
 // What one site's own accesses cost. "Plain" is what would have happened with no guessing.
 pub data Costs {
@@ -70,8 +77,8 @@ pub type MemoryUnit {
   claim @plain_cache.sets == @hardware.sets and @plain_cache.ways == @hardware.ways
   claim @bus.latency == @hardware.latency and @bus.interval == @hardware.interval
   claim @bus.queue_size == @hardware.queue_size
-  claim every throttle in @ledger.throttles {
-    throttle.max_reach == @hardware.max_reach and throttle.is_fixed == @hardware.is_reach_fixed
+  claim every site, throttle in @ledger.throttles {
+    throttle.max_reach == @hardware.limit_of(site) and throttle.is_fixed == @hardware.is_reach_fixed
   }
 
 // Each guess that a load has issued has one outcome, or else is still on the bus or in the cache.
@@ -85,7 +92,7 @@ spec fn MemoryUnit.is_balanced(self) -> Bool {
 // then idle, and the two caches agree.
 pub spec fn MemoryUnit.is_ready(self, now: Int) -> Bool {
   @bus.is_ready(now)
-    and if @hardware.max_reach == 0 {
+    and if @hardware.is_guessing_off() {
       @bus.is_idle(now) and @cache == @plain_cache and @is_not_looking_ahead()
     }
 }
@@ -96,14 +103,17 @@ spec fn MemoryUnit.is_not_looking_ahead(self) -> Bool {
 
 // `are_loads` says of each site whether it's a load.
 pub fn MemoryUnit.new(hardware: Hardware, are_loads: [Bool], take trace: Trace) -> MemoryUnit {
-  throttle = Throttle(hardware.max_reach, hardware.is_reach_fixed)
+  throttles = List.filled_by(are_loads.size, site => {
+    Throttle(hardware.limit_of(site), hardware.is_reach_fixed)
+  })
+
   MemoryUnit {
     hardware,
     cache: Cache(hardware.sets, hardware.ways),
     plain_cache: Cache(hardware.sets, hardware.ways),
     bus: Bus(hardware.latency, hardware.interval, hardware.queue_size),
     sites: are_loads.map(is_load => Site { is_load, predictor: Predictor() }),
-    ledger: Ledger(are_loads.size, throttle, trace),
+    ledger: Ledger(throttles, trace),
   }
 }
 
@@ -136,7 +146,7 @@ pub fn MemoryUnit.access(edit self, site: Size, address: RamAddress, now: Int) -
   claim @plain_cache == after_use(old @plain_cache, line_of(address))
   claim @sites[site].costs.plain_stalled()
     == (old @sites)[site].costs.plain_stalled() + without_guesses
-  claim if @hardware.max_reach == 0 { result == without_guesses }
+  claim if @hardware.is_guessing_off() { result == without_guesses }
 
   @catch_up(now)
   line = line_of(address)
@@ -236,7 +246,7 @@ fn MemoryUnit.guess_ahead(edit self, site: Size, address: RamAddress, now: Int) 
   claim @bus.has_only_queued_since(old @bus, now) and @hardware == old @hardware
   claim @sites.size == old @sites.size
   claim every other in 0..@sites.size { @sites[other].costs == (old @sites)[other].costs }
-  claim if @hardware.max_reach == 0 and (old self).is_not_looking_ahead() {
+  claim if @hardware.is_guessing_off() and (old self).is_not_looking_ahead() {
     @bus == old @bus and @is_not_looking_ahead()
   }
 

@@ -90,6 +90,32 @@ test "a load whose guesses are late reaches further, until they're timely" {
   expect unit.ledger.tallies[streaming].outcomes.timely > 450
 }
 
+test "a load treats its own limit just as it would the shared one" {
+  (limit, max_reach, is_reach_fixed) = (each(0, 1, 5, 64), each(0, 3), each(false, true))
+  hardware = Hardware { ..roomy, ways: 32, queue_size: 16, max_reach, is_reach_fixed }
+  accesses = stream(List.filled_by(500, line => line))
+  own_limits = Map.of_pairs([(Size(streaming), Reach(limit))])
+  (stalls, own) = play(Hardware { ..hardware, own_limits }, gap: 15, accesses)
+  (shared_stalls, same) = play(Hardware { ..hardware, max_reach: limit }, gap: 15, accesses)
+  expect stalls == shared_stalls and own.ledger.tallies == same.ledger.tallies
+  expect own.ledger.throttles[streaming] == same.ledger.throttles[streaming]
+}
+
+test "a load whose limit is 0 never guesses, but learns its pattern and uses another's guesses" {
+  hardware = Hardware { ..roomy, own_limits: Map.of_pairs([(Size(1), Reach(0))]) }
+  var unit = MemoryUnit(hardware, [true, true], Trace(0)), now = 0
+
+  // That's longer than the longest pause. The second load reads the line that the first just
+  // guessed.
+  for line in 0..20_000 {
+    now += unit.access(0, line * 64, now) + 200
+    now += unit.access(1, (line + 1) * 64, now) + 200
+  }
+
+  expect unit.ledger.tallies[1] == Tally {} and unit.ledger.throttles[1].reach == 0
+  expect unit.sites[1].predictor.pattern() == [64] and unit.sites[1].costs.misses == 2
+}
+
 test "a load whose guesses crowd out another's line backs off" {
   // Each burst is just long enough to cause a guess, which evicts line 9000.
   var accesses = List<(Int, Int)>()
@@ -175,6 +201,7 @@ fn model_of(hardware: Hardware) -> Model {
     queue_size: hardware.queue_size,
     max_reach: hardware.max_reach,
     is_fixed: hardware.is_reach_fixed,
+    own_limits: Map.of_pairs(hardware.own_limits.map((site, limit) => (site, Int(limit)))),
   }
 
   Model(settings, workloads.are_loads.size)
@@ -199,11 +226,13 @@ fn note_of(event: Event) -> model.Note {
 
 fn compare_with_model(seed: Int, accesses: Size) {
   var rng = random.new(seed)
-  hardware = workloads.hardware(edit rng)
+  machine = workloads.hardware(edit rng)
+  touches = workloads.touches(edit rng, accesses)
+  hardware = workloads.with_own_limits(edit rng, machine)
   var unit = MemoryUnit(hardware, workloads.are_loads, Trace(1_000_000))
   var plain = model_of(hardware)
   var now = 0
-  for touch in workloads.touches(edit rng, accesses) {
+  for touch in touches {
     stall = unit.access(touch.site, touch.address, now)
     expect stall == plain.access(touch.site, workloads.are_loads[touch.site], touch.address)
     now += stall + touch.gap

@@ -9,6 +9,7 @@ pub data Settings {
   queue_size: Int,
   max_reach: Int,
   is_fixed: Bool,
+  own_limits: Map<Size, Int> = Map(),  // By site.
 }
 
 // `owner` is the load whose guess this is, for as long as that has no outcome. `way` is its
@@ -22,6 +23,7 @@ pub data Load {
   addresses: List<Int> = [],
   future: List<Int> = [],  // The addresses that have been predicted and not yet reached.
   period: Int = 0,
+  limit: Int = 0,
   reach: Int,
   recent: List<Text> = [],
   skip: Int = 0,
@@ -45,12 +47,16 @@ pub type Model {
 }
 
 pub fn Model.new(settings: Settings, sites: Size) -> Model {
-  reach = if settings.is_fixed { settings.max_reach } else { min(2, settings.max_reach) }
+  loads = List.filled_by(sites, site => {
+    limit = settings.own_limits.get(site) else settings.max_reach
+    Load { limit, reach: if settings.is_fixed { limit } else { min(2, limit) } }
+  })
+
   Model {
     settings,
     cache: List.filled(settings.sets, List<Entry>()),
     plain: List.filled(settings.sets, List<Int>()),
-    loads: List.filled(sites, Load { reach }),
+    loads,
   }
 }
 
@@ -234,8 +240,8 @@ fn Model.adapt(edit self, owner: Int, outcome: Str) {
   }
 
   load.pauses_in_a_row = 0
-  if useful >= 12 and late > harmful and load.reach < @settings.max_reach {
-    load.reach = min(load.reach * 2, @settings.max_reach)
+  if useful >= 12 and late > harmful and load.reach < load.limit {
+    load.reach = min(load.reach * 2, load.limit)
     load.skip = load.reach
   }
 }

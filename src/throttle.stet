@@ -32,7 +32,7 @@ pub type Throttle {
   claim @reach <= @max_reach
   claim if @is_fixed { @reach == @max_reach }
 
-  // A load that has stopped guessing is always due to try again, unless guessing is off.
+  // A load that has stopped guessing is always due to try again, unless its limit is 0.
   claim (@pause_left > 0) == (@reach == 0 and @max_reach > 0)
   claim 256 <= @next_pause <= 16_384 and @pause_left <= 16_384
 

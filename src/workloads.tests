@@ -24,6 +24,16 @@ pub fn hardware(edit rng: random.Rng) -> Hardware {
   }
 }
 
+// Half of the time, some loads get limits of their own.
+pub fn with_own_limits(edit rng: random.Rng, take machine: Hardware) -> Hardware {
+  if rng.below(2) == 0 { return machine }
+  for site, is_load in are_loads {
+    if is_load and rng.below(2) == 0 { machine.own_limits[site] = pick(edit rng, [0, 0, 1, 3, 40]) }
+  }
+
+  machine
+}
+
 // Each site follows a pattern near one end of RAM, and now and then jumps to a new one.
 pub fn touches(edit rng: random.Rng, count: Size) -> List<Touch> {
   span = pick(edit rng, [512, 2048, 16_384])

@@ -10,6 +10,7 @@ import ./memory_map { line_count }
 import ./memory_unit { Hardware, QueueSize }
 import ./processor { Processor }
 import ./program { Program }
+import ./reach_limits
 import ./report
 import ./throttle { Reach }
 import ./trace { Trace }
@@ -25,22 +26,33 @@ type Command =
 type Positive = Int where it >= 1
 
 data Run {
-  input: cli.FileOrDash?,  // what the program's input device reads
-  max_steps: Positive?,    // stop after N instructions
-  trace: Size = 0,         // list the memory unit's first N events
-  trace_from: Size = 0,    // start that list at cycle N
-  sets: SetCount = 64,     // sets in the cache
-  ways: WayCount = 4,      // 64-byte lines in each set
-  latency: Cycles = 100,   // cycles that a line takes to arrive
-  interval: Cycles = 10,   // cycles between lines on the bus
-  queue: QueueSize = 16,   // guesses that can wait for the bus
-  reach: Reach = 16,       // the most lines that a load may guess ahead, or 0 for no guessing
-  fixed: Bool,             // keep every load at that reach, and never adapt it
+  input: cli.FileOrDash?,        // what the program's input device reads
+  max_steps: Positive?,          // stop after N instructions
+  trace: Size = 0,               // list the memory unit's first N events
+  trace_from: Size = 0,          // start that list at cycle N
+  sets: SetCount = 64,           // sets in the cache
+  ways: WayCount = 4,            // 64-byte lines in each set
+  latency: Cycles = 100,         // cycles that a line takes to arrive
+  interval: Cycles = 10,         // cycles between lines on the bus
+  queue: QueueSize = 16,         // guesses that can wait for the bus
+  reach: Reach = 16,             // the most lines that a load may guess ahead, or 0 for no guessing
+  reach_for: List<cli.AnyText>,  // use N in place of --reach for a load, or a routine's loads
+  fixed: Bool,                   // keep every load at its limit, and never adapt its reach
 }
   where interval <= latency, "--interval can't be longer than --latency",
     sets * ways <= line_count, "the cache can't be larger than RAM"
 
-fn Run.hardware(self) -> Hardware {
+fn Run.own_limits(self, loaded: Program) -> Map<Size, Reach> {
+  if @reach_for.is_empty() { return Map() }
+  {
+    by_name = reach_limits.parse(@reach_for.map(option => option.text()))
+    reach_limits.resolve(by_name, loaded.site_names())
+  } catch e {
+    fail Failure.bad_input("--reach-for: '{e.name}' {e.problem}")
+  }
+}
+
+fn Run.hardware(self, loaded: Program) -> Hardware {
   Hardware {
     sets: @sets,
     ways: @ways,
@@ -49,6 +61,7 @@ fn Run.hardware(self) -> Hardware {
     queue_size: @queue,
     max_reach: @reach,
     is_reach_fixed: @fixed,
+    own_limits: @own_limits(loaded),
   }
 }
 
@@ -67,7 +80,7 @@ data Assemble {
 }
 
 Arguments is cli.Cli { command as "COMMAND" }
-Run is cli.Cli { input as "--input FILE" }
+Run is cli.Cli { input as "--input FILE", reach_for as "--reach-for NAME=N" }
 Assemble is cli.Cli { out as "-o --out FILE" }
 
 // Each case holds the message for the user.
@@ -143,9 +156,10 @@ fn run(file: cli.File, options: Run) {
   }
 
   loaded = read_program(file)
+  hardware = options.hardware(loaded)
   trace = Trace(options.trace, options.trace_from)
   var input = open_input(options.input)
-  var emulator = Emulator(loaded.code(), options.hardware(), trace)
+  var emulator = Emulator(loaded.code(), hardware, trace)
   var last_byte: u8? = none
   max_steps = options.max_steps else Int.max_value()
   while emulator.processor.status is :running and emulator.processor.steps < max_steps {

@@ -2,7 +2,7 @@
 import random
 import server/scenarios { CommandResult, read_file_bytes, run_command, start_command, write_file }
 import ./model { Settings }
-import ./plain_processor
+import ./plain_processor { Routine }
 import ./plain_run
 import ./workloads { pick }
 
@@ -339,6 +339,78 @@ test "a routine that guessing slows, worked by hand" with scenarios {
   })
 }
 
+// Two loads that take turns, and then one by itself.
+const pair_source = """
+  main:
+    call pair
+    call single
+    store r2, [print]
+    halt
+  pair:
+    set r2, 0
+    set r3, 8192
+  .next:
+    load r1, [r2 + 0x10000]
+    load r1, [r2 + 0x20400]
+    add r2, r2, 64
+    blt r2, r3, .next
+    ret
+  single:
+    set r2, 0
+  .next:
+    load r1, [r2 + 0x30000]
+    add r2, r2, 64
+    blt r2, r3, .next
+    ret
+  """
+
+test "--reach-for lets one routine guess when --reach is 0, and --fixed holds it there"
+    with scenarios {
+  with_tool(() => {
+    write_file("a.asm", pair_source)
+    ended = run_command("run a.asm --reach 0 --fixed --reach-for single=3")
+    expect ended.exit_code == 0 and ended.stdout == """
+      8192
+
+      Cycles in each routine
+      routine  instructions  no guesses  - saved  + crowding  + bus  = cycles  change
+      main                4           4        0           0      0         4      0%
+      pair              515      26,115        0           0      0    26,115      0%
+      single            386      13,186    9,672           0      0     3,514  -73.4%
+      (all)             905      39,305    9,672           0      0    29,633  -24.6%
+
+      Guesses made by each load
+      load      issued  timely  late  unused  harmful  dropped  reach  back-offs  pattern
+      pair+2         0       0     0       0        0        0      0          0  +64
+      pair+3         0       0     0       0        0        0      0          0  +64
+      single+1     128       0   125       3        0        0      3          0  +64
+
+      Misses, and cycles saved or lost, at each load and store
+      access    instruction              runs  misses  no guesses  saved  crowding  bus
+      main+2    store r2, [0x1000008]       1       0           0      0         0    0
+      pair+2    load r1, [r2 + 0x10000]   128     128         128      0         0    0
+      pair+3    load r1, [r2 + 0x20400]   128     128         128      0         0    0
+      single+1  load r1, [r2 + 0x30000]   128     128         128  9,672         0    0
+
+      """
+  })
+}
+
+test "a bad --reach-for is refused by its name, before the program runs" with scenarios {
+  (options, message) = each(
+    ("main+2=0", "'main+2' matches no load"),
+    ("main=0", "'main' matches no load"),
+    ("-x=0", "'-x' matches no load"),
+    ("single=1 --reach-for single=2", "'single' is given twice"),
+    ("single", "'single' needs =N after it, with N from 0 to 262144"),
+    ("pair+2=262145", "'pair+2' needs =N after it, with N from 0 to 262144"),
+  )
+  with_tool(() => {
+    write_file("a.asm", pair_source)
+    expect run_command("run a.asm --reach-for {options}") == refusal(2, "--reach-for: {message}")
+  })
+}
+
 const readme: [u8] = embed "../README.md"
 const two_routines: [u8] = embed "../examples/two_routines.asm"
 
@@ -382,7 +454,27 @@ fn option(
   value
 }
 
-fn random_options(edit rng: random.Rng, edit command: Text) -> plain_run.Options {
+// Half of the time, gives limits to some loads and some routines that have loads, in any order.
+fn random_limits(edit rng: random.Rng, routines: [Routine]) -> List<(Text, Int)> {
+  if rng.below(2) == 0 { return [] }
+  var names = List<Text>()
+  for routine in routines {
+    if routine.code.any(operation => operation.is_load()) { names.push(routine.name) }
+    for offset, operation in routine.code {
+      if operation.is_load() { names.push("{routine.name}+{offset}") }
+    }
+  }
+
+  rng.shuffle(edit names)
+  names.truncate(1 + rng.below(names.size))
+  names.map(name => (name, pick(edit rng, [0, 0, 1, 5, 40])))
+}
+
+fn random_options(
+  edit rng: random.Rng,
+  edit command: Text,
+  routines: [Routine],
+) -> plain_run.Options {
   interval = option(edit rng, edit command, "--interval", default: 10, [1, 3, 7, 25])
   settings = Settings {
     sets: option(edit rng, edit command, "--sets", default: 64, [1, 2, 4, 8]),
@@ -399,7 +491,9 @@ fn random_options(edit rng: random.Rng, edit command: Text) -> plain_run.Options
   if max_steps is some(steps) { command.add(" --max-steps {steps}") }
   trace = option(edit rng, edit command, "--trace", default: 0, [1, 50, 400])
   trace_from = option(edit rng, edit command, "--trace-from", default: 0, [1, 500, 3000])
-  plain_run.Options { settings, max_steps, trace, trace_from }
+  reach_for = random_limits(edit rng, routines)
+  for (name, limit) in reach_for { command.add(" --reach-for {name}={limit}") }
+  plain_run.Options { settings, max_steps, trace, trace_from, reach_for }
 }
 
 // Columns are at least two spaces apart.
@@ -411,7 +505,7 @@ fn cells_of(line: Str) -> List<Text> {
 fn compare_with_plain_run(seed: Int) -> List<List<Text>> {
   var rng = random.new(seed), command = "run a.asm --input -"
   routines = workloads.routines(edit rng)
-  expected = plain_run.expected(routines, "!", random_options(edit rng, edit command))
+  expected = plain_run.expected(routines, "!", random_options(edit rng, edit command, routines))
   write_file("a.asm", plain_processor.source_of(routines))
   ended = run_command(command, input: "!")
 

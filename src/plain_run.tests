@@ -3,7 +3,13 @@
 import ./model { Model, Settings }
 import ./plain_processor { Operation, PlainProcessor, Routine }
 
-pub data Options { settings: Settings, max_steps: Int?, trace: Int, trace_from: Int }
+pub data Options {
+  settings: Settings,
+  max_steps: Int?,
+  trace: Int,
+  trace_from: Int,
+  reach_for: List<(Text, Int)>,
+}
 
 // `report` has the cells of each line, without the empty ones.
 pub data Expected { output: List<u8>, report: List<List<Text>>, complaint: Text? }
@@ -98,9 +104,26 @@ fn complaint(run: Run, places: [Text]) -> Text? {
   "fault at {place}: {fault}"
 }
 
+// Routines' limits are given out first, so that a load's own replaces its routine's.
+fn own_limits(routines: [Routine], reach_for: [(Text, Int)]) -> Map<Size, Int> {
+  var limits = Map<Size, Int>()
+  for (name, limit) in reach_for.sorted_by(option => option.0.has('+')) {
+    var at = 0
+    for routine in routines {
+      for offset in 0..routine.code.size {
+        if name == routine.name or name == "{routine.name}+{offset}" { limits[at] = limit }
+        at += 1
+      }
+    }
+  }
+
+  limits
+}
+
 pub fn expected(routines: [Routine], input: [u8], options: Options) -> Expected {
   code = routines.flat_map(routine => routine.code)
-  run = simulate_run(code, input, options.settings, options.max_steps)
+  settings = Settings { ..options.settings, own_limits: own_limits(routines, options.reach_for) }
+  run = simulate_run(code, input, settings, options.max_steps)
   off = simulate_run(code, input, Settings { ..options.settings, max_reach: 0 }, options.max_steps)
   stalls = List.filled_by(code.size, at => {
     List.filled_by(run.stalls[at].size, n => Stall {

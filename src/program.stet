@@ -23,11 +23,27 @@ pub data Program { routines: List<Routine> }
 
 pub fn Program.code(self) -> List<Instruction> { @routines.flat_map(routine => routine.code) }
 
-// Names each instruction by its place in its routine, such as "sum+3".
+// Names an instruction by its place in its routine, such as "sum+3".
+fn Routine.place(self, offset: Int) -> Text { "{@name}+{offset}" }
+
 pub fn Program.places(self) -> List<Text> {
-  @routines.flat_map(routine => {
-    List.filled_by(routine.code.size, offset => "{routine.name}+{offset}")
-  })
+  @routines.flat_map(routine => List.filled_by(routine.code.size, offset => routine.place(offset)))
+}
+
+pub data SiteName { routine: Text, place: Text, is_load: Bool }
+
+// Names the loads and stores, in the order of their numbers as sites.
+pub fn Program.site_names(self) -> List<SiteName> {
+  var names = List<SiteName>()
+  for routine in @routines {
+    for offset, instruction in routine.code {
+      if instruction.opcode.form is not :memory { continue }
+      is_load = instruction.opcode.is_load()
+      names.push(SiteName { routine: routine.name, place: routine.place(offset), is_load })
+    }
+  }
+
+  names
 }
 
 pub fn Program.encode(self) -> List<u8> {

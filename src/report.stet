@@ -124,15 +124,11 @@ fn cost_table(program: Program, run: Emulator) -> Text {
 }
 
 fn trace_table(program: Program, run: Emulator) -> Text {
-  var site_places = List<Text>()
-  for instruction, place in program.places() {
-    if run.site_of[instruction] is not none { site_places.push(place) }
-  }
-
+  names = program.site_names()
   var rows: List<List<Text>> = [texts(["cycle", "line", "access", "event"])]
   for event in run.memory.ledger.trace.events {
     address = "0x{(event.line * line_size).hex(6)}"
-    place = if event.site is some(site) { site_places[site][..] } else { "" }
+    place = if event.site is some(site) { names[site].place[..] } else { "" }
     rows.push(numbers([event.cycle]) + texts([address, place, event.happening.description()]))
   }
 

@@ -96,6 +96,12 @@ pub fn Bus.has_waiting(self) -> Bool {
   @waiting_real is not none or not @waiting_guesses.is_empty()
 }
 
+// The load whose guess a miss of this line would wait for: the one that's bringing the line, or
+// else the one that started last.
+pub fn Bus.guesser_ahead_of(self, line: Line) -> Size? {
+  (@on_its_way.first_where(transfer => transfer.line == line) else @on_its_way.last())?.guessed_by
+}
+
 pub type BusEvent = idle | start(Int) | arrival(Int)
 
 // What happens next, and in which cycle. Within a cycle, an arrival comes before a start.

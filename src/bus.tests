@@ -40,3 +40,14 @@ test "a full queue turns a guess away, but never a real request" {
   expect bus.request(3, now: 0) == :queued
   expect bus.take_waiting_guesses() == [guess_at(1), guess_at(2)]
 }
+
+test "a miss waits for the guess that's bringing its line, or else for the last to start" {
+  var bus = small_bus()
+  for site in [5, 6, 7] {
+    expect bus.offer(Guess { line: 10 * site, site }, now: 0) == :queued
+    if site < 7 { _ = bus.start_next() }
+  }
+
+  expect bus.guesser_ahead_of(50) == 5
+  expect bus.guesser_ahead_of(each(60, 70, 80)) == 6
+}

@@ -1,6 +1,6 @@
 // A set-associative cache that evicts the least recently used line. It holds no data, only which
-// lines are present and which of those are guesses that have no outcome yet. Whenever a method
-// forgets such a guess, it returns it, so that the caller can count it.
+// lines are present and which of those are guesses that the program hasn't used. A guess is open
+// until it has an outcome. Whenever a method closes one, it returns it, so that it can be counted.
 import ./guesses { Guess }
 import ./memory_map { Line, line_count }
 
@@ -9,9 +9,10 @@ pub type SetCount = Int
 
 pub type WayCount = Int where 1 <= it <= line_count
 
-// An empty slot was used at 0, so it's filled before anything is evicted.
-data Slot { line: Line? = none, used_at: Int = 0, guessed_by: Size? = none }
-  where guessed_by is none or line is not none
+// An empty slot was used at 0, so it's filled before anything is evicted. `guessed_by` stays until
+// the program uses the line, even after the guess has been counted as harmful.
+data Slot { line: Line? = none, used_at: Int = 0, guessed_by: Size? = none, is_open: Bool = false }
+  where guessed_by is none or line is not none, not is_open or guessed_by is not none
 
 pub type Cache {
   pub readonly sets: SetCount,
@@ -22,7 +23,7 @@ pub type Cache {
 
 // How many of a load's guesses are in the cache with no outcome yet.
 pub spec fn Cache.open_guesses(self, site: Int) -> Int {
-  @slots.count(slot => slot.guessed_by is some(owner) and owner == site)
+  @slots.count(slot => slot.is_open and slot.guessed_by is some(owner) and owner == site)
 }
 
 pub spec fn Cache.has_no_guesses(self) -> Bool {
@@ -46,6 +47,9 @@ inline fn Cache.find(self, line: Line) -> Size? {
 
 pub fn Cache.has(self, line: Line) -> Bool { @find(line) is not none }
 
+// The load whose guess brought this line, if the program hasn't used it since.
+pub fn Cache.guesser_of(self, line: Line) -> Size? { @slots[try @find(line)].guessed_by }
+
 pub type Lookup = miss | hit | first_use(Guess)
 
 // Looks a line up for a real request.
@@ -53,7 +57,11 @@ pub inline fn Cache.touch(edit self, line: Line) -> Lookup {
   at = @find(line) else return :miss
   @uses += 1
   @slots[at].used_at = @uses
-  if @take_guess(at) is some(guess) { :first_use(guess) } else { :hit }
+  if @slots[at].guessed_by is none { return :hit }
+
+  open = @take_guess(at)
+  @slots[at].guessed_by = none
+  if open is some(guess) { :first_use(guess) } else { :hit }
 }
 
 // Adds a line that isn't present, and returns the unused guess that it evicted, if any.
@@ -66,21 +74,33 @@ pub fn Cache.fill(edit self, line: Line, guessed_by: Size?) -> Guess? {
 
   evicted = @take_guess(oldest)
   @uses += 1
-  @slots[oldest] = Slot { line, used_at: @uses, guessed_by }
+  @slots[oldest] = Slot { line, used_at: @uses, guessed_by, is_open: guessed_by is not none }
   evicted
 }
 
-// Returns the guess that has sat unused for longest in this line's set. Its own line stays.
+// Returns the open guess that has sat unused for longest in this line's set. Its own line stays.
 pub fn Cache.take_oldest_guess(edit self, line: Line) -> Guess? {
+  @take_guess(try @find_oldest(line, slot => slot.is_open))
+}
+
+// The load to charge for crowding this line out: the one whose guess `take_oldest_guess` would
+// return, or else the one whose harmful guess has sat unused for longest in the set.
+pub fn Cache.crowder_of(self, line: Line) -> Size? {
+  open = @find_oldest(line, slot => slot.is_open)
+  at = try (open else @find_oldest(line, slot => slot.guessed_by is not none))
+  @slots[at].guessed_by
+}
+
+inline fn Cache.find_oldest(self, line: Line, is_wanted: fn(Slot) -> Bool) -> Size? {
   first = @first_slot(line)
   var oldest: Size? = none
   for at in first..first + @ways {
-    if @slots[at].guessed_by is none { continue }
+    if not is_wanted(@slots[at]) { continue }
     if oldest is some(older) and @slots[older].used_at < @slots[at].used_at { continue }
     oldest = at
   }
 
-  @take_guess(try oldest)
+  oldest
 }
 
 pub fn Cache.take_all_guesses(edit self) -> List<Guess> {
@@ -105,8 +125,9 @@ pub fn Cache.take_all_guesses(edit self) -> List<Guess> {
 }
 
 inline fn Cache.take_guess(edit self, at: Size) -> Guess? {
+  if not @slots[at].is_open { return none }
   site = try @slots[at].guessed_by
   line = try @slots[at].line
-  @slots[at].guessed_by = none
+  @slots[at].is_open = false
   Guess { line, site }
 }

@@ -30,3 +30,15 @@ test "a set's guesses are taken oldest first, and their lines stay" {
   expect cache.touch(2) == :hit
   expect cache.take_all_guesses() == [Guess { line: 1, site: 0 }]
 }
+
+test "a harmful guess stays its load's until its line is used" {
+  var cache = Cache(sets: 1, ways: 3)
+  _ = cache.fill(1, guessed_by: 7)
+  _ = cache.fill(2, guessed_by: 8)
+  expect cache.crowder_of(9) == 7 and cache.take_oldest_guess(9)?.site == 7
+  expect cache.crowder_of(9) == 8 and cache.take_oldest_guess(9)?.site == 8
+  expect cache.crowder_of(9) == 7 and cache.guesser_of(1) == 7
+
+  expect cache.touch(1) == :hit
+  expect cache.crowder_of(9) == 8 and cache.guesser_of(1) is none
+}

@@ -1,5 +1,6 @@
 // Times a program's accesses to RAM, makes the guesses, and counts what becomes of them. It sees
 // only addresses, and has no way to reach the program's data or its devices.
+import ./blame { Blame, Charge }
 import ./bus { Bus, Cycles, Transfer }
 import ./cache { Cache, SetCount, WayCount }
 import ./guesses { Guess }
@@ -49,13 +50,10 @@ fn Costs.add(edit self, stall: Int, plain_stall: Int) {
   @misses += Int(stall > 0)
   @plain_misses += Int(plain_stall > 0)
   @stalled += stall
-  if plain_stall == 0 {
-    @lost_to_crowding += stall
-  } else if stall <= plain_stall {
-    @saved += plain_stall - stall
-  } else {
-    @lost_to_bus += stall - plain_stall
-  }
+  charge = Charge.of(stall, plain_stall)
+  @saved += charge.saved
+  @lost_to_crowding += charge.crowding
+  @lost_to_bus += charge.bus
 }
 
 // A load or a store in the program. Only loads guess.
@@ -68,6 +66,7 @@ pub type MemoryUnit {
   bus: Bus,
   pub readonly sites: List<Site>,
   pub readonly ledger: Ledger,
+  pub readonly blame: Blame?,  // It takes time and memory, so it's only kept if it's asked for.
 }
   claim @is_balanced()
   claim @plain_cache.has_no_guesses()
@@ -102,7 +101,12 @@ spec fn MemoryUnit.is_not_looking_ahead(self) -> Bool {
 }
 
 // `are_loads` says of each site whether it's a load.
-pub fn MemoryUnit.new(hardware: Hardware, are_loads: [Bool], take trace: Trace) -> MemoryUnit {
+pub fn MemoryUnit.new(
+  hardware: Hardware,
+  are_loads: [Bool],
+  take trace: Trace,
+  keeps_blame: Bool = false,
+) -> MemoryUnit {
   throttles = List.filled_by(are_loads.size, site => {
     Throttle(hardware.limit_of(site), hardware.is_reach_fixed)
   })
@@ -114,6 +118,7 @@ pub fn MemoryUnit.new(hardware: Hardware, are_loads: [Bool], take trace: Trace) 
     bus: Bus(hardware.latency, hardware.interval, hardware.queue_size),
     sites: are_loads.map(is_load => Site { is_load, predictor: Predictor() }),
     ledger: Ledger(throttles, trace),
+    blame: if keeps_blame { Blame(are_loads.size) } else { none },
   }
 }
 
@@ -152,6 +157,7 @@ pub fn MemoryUnit.access(edit self, site: Size, address: RamAddress, now: Int) -
   line = line_of(address)
   plain_stall = @access_plainly(line)
   is_plain_hit = plain_stall == 0
+  suspect = if @blame is none { none } else { @suspect(line, is_plain_hit) }
   is_hit = @look_up(line, is_plain_hit)
   if not is_hit {
     @ledger.trace.note(if is_plain_hit { :crowded_out } else { :missed }, line, site)
@@ -162,8 +168,15 @@ pub fn MemoryUnit.access(edit self, site: Size, address: RamAddress, now: Int) -
   spec due = @bus.arrival_of(line)
   if @sites[site].is_load { @guess_ahead(site, address, now) }
   prove is_hit or (@bus.will_bring(line, due) and @bus.arrival_of(line) == due)
+  if is_hit and is_plain_hit { return 0 }  // The commonest case has nothing to count.
+
   stall = if is_hit { 0 } else { @wait_for(line) - now }
   @sites[site].costs.add(stall, plain_stall)
+  if stall != plain_stall and edit @blame is some(blame) {
+    load = suspect else panic("only a guess can change a stall")
+    blame.charge(load, site, Charge.of(stall, plain_stall))
+  }
+
   stall
 }
 
@@ -206,6 +219,16 @@ fn MemoryUnit.access_plainly(edit self, line: Line) -> Int {
   if @plain_cache.touch(line) is not :miss { return 0 }
   _ = @plain_cache.fill(line, none)
   @hardware.latency
+}
+
+// The load to charge if this access doesn't stall as it would with no guessing. It has to be asked
+// before the access changes the cache or the bus.
+fn MemoryUnit.suspect(self, line: Line, is_plain_hit: Bool) -> Size? {
+  if not is_plain_hit {
+    return @cache.guesser_of(line) else @bus.guesser_ahead_of(line)
+  }
+
+  if @cache.has(line) { none } else { @cache.crowder_of(line) }
 }
 
 fn MemoryUnit.look_up(edit self, line: Line, is_plain_hit: Bool) -> Bool {

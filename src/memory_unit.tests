@@ -224,12 +224,24 @@ fn note_of(event: Event) -> model.Note {
   model.Note { cycle: event.cycle, line: event.line, site, text: event.happening.description() }
 }
 
+fn expect_same_charges(unit: MemoryUnit, debits: [model.Debit]) {
+  kept = unit.blame else panic("it was asked for")
+  for access, charges in kept.by_access {
+    for load in 0..unit.sites.size {
+      own = debits.filter(debit => debit.load == load and debit.access == access)
+      expect charges.has(load) == not own.is_empty()
+      charge = charges.get(load) else continue
+      expect model.columns(own) == [charge.saved, charge.crowding, charge.bus]
+    }
+  }
+}
+
 fn compare_with_model(seed: Int, accesses: Size) {
   var rng = random.new(seed)
   machine = workloads.hardware(edit rng)
   touches = workloads.touches(edit rng, accesses)
   hardware = workloads.with_own_limits(edit rng, machine)
-  var unit = MemoryUnit(hardware, workloads.are_loads, Trace(1_000_000))
+  var unit = MemoryUnit(hardware, workloads.are_loads, Trace(1_000_000), keeps_blame: true)
   var plain = model_of(hardware)
   var now = 0
   for touch in touches {
@@ -248,11 +260,12 @@ fn compare_with_model(seed: Int, accesses: Size) {
     expect unit.sites[site].predictor.pattern().map(difference => Int(difference)) == load.pattern()
   }
 
+  expect_same_charges(unit, plain.debits)
   expect unit.ledger.trace.events.size == plain.notes.size
   for at, event in unit.ledger.trace.events { expect note_of(event) == plain.notes[at] }
 }
 
-test "every stall, outcome, reach and event matches a model that ticks through each cycle" (
+test "every stall, outcome, reach, charge and event matches a model that ticks through each cycle" (
   seed: Int,
 ) {
   set_time_limit(120s)

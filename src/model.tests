@@ -14,7 +14,11 @@ pub data Settings {
 
 // `owner` is the load whose guess this is, for as long as that has no outcome. `way` is its
 // place in its set, which only decides the order of the guesses that are left at the end.
-data Entry { line: Int, owner: Int? = none, due: Int = 0, way: Int = 0 }
+// `guesser` is the load that guessed the line, until the program asks for it.
+data Entry { line: Int, owner: Int? = none, guesser: Int? = none, due: Int = 0, way: Int = 0 }
+
+// Cycles that one access was saved or cost by a load. `column` is "saved", "crowding" or "bus".
+pub data Debit { load: Int, access: Int, column: Text, cycles: Int }
 
 // A line of the trace, in the words that the user reads.
 pub data Note { cycle: Int, line: Int, site: Int?, text: Text }
@@ -41,9 +45,11 @@ pub type Model {
   queue: List<Entry> = [],
   flying: List<Entry> = [],
   last_start: Int? = none,
+  last_guesser: Int? = none,  // Whose guess last started on the bus.
   pub readonly now: Int = 0,
   pub readonly loads: List<Load>,
   pub readonly notes: List<Note> = [],
+  pub readonly debits: List<Debit> = [],
 }
 
 pub fn Model.new(settings: Settings, sites: Size) -> Model {
@@ -97,6 +103,7 @@ fn Model.start(edit self) {
   @record(entry, "issued")
   @flying.push(Entry { ..entry, due: @now + @settings.latency })
   @last_start = @now
+  if entry.guesser is some(load) { @last_guesser = load }
 }
 
 fn Model.holds(self, line: Int) -> Bool { @cache[line % @settings.sets].any(e => e.line == line) }
@@ -109,6 +116,10 @@ pub fn Model.access(edit self, site: Int, is_load: Bool, address: Int) -> Int {
   @plain[set] =
     copy (@plain[set].filter(other => other != line) + [line]).last_items(@settings.ways)
 
+  bringer = (@cache[set] + @flying).filter(e => e.line == line).filter_map(e => e.guesser).first()
+  bus_taker = @last_guesser
+  var crowder = @cache[set].filter(e => e.guesser is not none).min_by(e => e.due)?.guesser
+
   if @cache[set].find_where(e => e.line == line) is some(at) {
     entry = @cache[set].remove(at)
     if was_plain_hit { @record(entry, "timely") } else { @settle(entry, "timely") }
@@ -116,6 +127,7 @@ pub fn Model.access(edit self, site: Int, is_load: Bool, address: Int) -> Int {
   } else {
     @note(line, site, if was_plain_hit { "miss, crowded out by guesses" } else { "miss" })
     if was_plain_hit and @cache[set].find_where(e => e.owner is not none) is some(at) {
+      crowder = @cache[set][at].owner
       @settle(@cache[set][at], "harmful")
       @cache[set][at].owner = none
     }
@@ -126,13 +138,33 @@ pub fn Model.access(edit self, site: Int, is_load: Bool, address: Int) -> Int {
   if is_load { @predict(site, address) }
   began = @now
   while not @holds(line) { @tick() }
-  @now - began
+  stall = @now - began
+  if was_plain_hit {
+    @debit(crowder, site, "crowding", stall)
+  } else {
+    @debit(bringer, site, "saved", @settings.latency - stall)
+    @debit(bus_taker, site, "bus", stall - @settings.latency)
+  }
+
+  stall
+}
+
+fn Model.debit(edit self, culprit: Int?, access: Int, column: Str, cycles: Int) {
+  if cycles <= 0 { return }
+  load = culprit else panic("the rules name no load for these cycles")
+  @debits.push(Debit { load, access, column, cycles })
+}
+
+// The cycles that were saved, lost to crowding and lost to the bus.
+pub fn columns(debits: [Debit]) -> List<Int> {
+  ["saved", "crowding", "bus"].map(name => debits.filter(d => d.column == name).sum(d => d.cycles))
 }
 
 fn Model.ask_for(edit self, line: Int, was_plain_hit: Bool) {
   if @flying.find_where(e => e.line == line) is some(at) {
     if was_plain_hit { @record(@flying[at], "late") } else { @settle(@flying[at], "late") }
     @flying[at].owner = none
+    @flying[at].guesser = none
     return
   }
 
@@ -149,7 +181,7 @@ fn Model.predict(edit self, site: Int, address: Int) {
     line = guessed / 64
     if @holds(line) or @real == line or (@queue + @flying).any(e => e.line == line) { continue }
     if @queue.size < @settings.queue_size {
-      @queue.push(Entry { line, owner: site })
+      @queue.push(Entry { line, owner: site, guesser: site })
       @note(line, site, "guess waits for the bus")
     } else {
       @record(Entry { line, owner: site }, "dropped")

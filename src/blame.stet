@@ -1,0 +1,35 @@
+// Keeps account of whose guesses saved or cost each access its cycles.
+
+// Cycles by which guessing changed a stall. "Plain" is what would have happened with no guessing.
+pub data Charge {
+  saved: Int = 0,     // A plain miss was a hit, or was shorter.
+  crowding: Int = 0,  // A plain hit was a miss.
+  bus: Int = 0,       // A plain miss was longer, since a guess had just taken the bus.
+}
+
+pub fn Charge.of(stall: Int, plain_stall: Int) -> Charge {
+  if plain_stall == 0 {
+    Charge { crowding: stall }
+  } else if stall <= plain_stall {
+    Charge { saved: plain_stall - stall }
+  } else {
+    Charge { bus: stall - plain_stall }
+  }
+}
+
+pub fn Charge.add(edit self, other: Charge) {
+  @saved += other.saved
+  @crowding += other.crowding
+  @bus += other.bus
+}
+
+// For each site, what it was saved or cost by each load. A load that did neither has no entry.
+pub type Blame { pub readonly by_access: List<Map<Size, Charge>> }
+
+pub fn Blame.new(sites: Size) -> Blame {
+  Blame { by_access: List.filled(sites, Map<Size, Charge>()) }
+}
+
+pub fn Blame.charge(edit self, load: Size, access: Size, charge: Charge) {
+  @by_access[access].get_or_insert(load, Charge {}).add(charge)
+}

@@ -23,6 +23,8 @@ pub fn Charge.add(edit self, other: Charge) {
   @bus += other.bus
 }
 
+pub fn Charge.net(self) -> Int { @crowding + @bus - @saved }
+
 // For each site, what it was saved or cost by each load. A load that did neither has no entry.
 pub type Blame { pub readonly by_access: List<Map<Size, Charge>> }
 
@@ -32,4 +34,24 @@ pub fn Blame.new(sites: Size) -> Blame {
 
 pub fn Blame.charge(edit self, load: Size, access: Size, charge: Charge) {
   @by_access[access].get_or_insert(load, Charge {}).add(charge)
+}
+
+// What one load's guesses did, in all and to each access.
+pub data Account { load: Size, total: Charge = Charge {}, by_access: List<(Size, Charge)> = [] }
+
+// Returns an account for each load that's charged anything. Loads and their accesses go by net,
+// highest first. Sorts are stable, so ties stay in program order.
+pub fn Blame.accounts(self) -> List<Account> {
+  var accounts = List.filled_by(@by_access.size, load => Account { load })
+  for access, charges in @by_access {
+    for load, charge in charges {
+      accounts[load].total.add(charge)
+      accounts[load].by_access.push((access, charge))
+    }
+  }
+
+  accounts.retain(account => not account.by_access.is_empty())
+  accounts.sort_by(account => -account.total.net())
+  for edit account in accounts { account.by_access.sort_by(((_, charge)) => -charge.net()) }
+  accounts
 }

@@ -16,7 +16,12 @@ pub type Emulator {
   // Every cycle that's stalled is charged to a load or a store.
   claim @stalled == @memory.sites.sum(site => site.costs.stalled)
 
-pub fn Emulator.new(code: [Instruction], hardware: Hardware, take trace: Trace) -> Emulator {
+pub fn Emulator.new(
+  code: [Instruction],
+  hardware: Hardware,
+  take trace: Trace,
+  keeps_blame: Bool = false,
+) -> Emulator {
   var site_of = List<Size?>(), are_loads = List<Bool>()
   for instruction in code {
     if instruction.opcode.form is :memory {
@@ -27,7 +32,8 @@ pub fn Emulator.new(code: [Instruction], hardware: Hardware, take trace: Trace) 
     }
   }
 
-  Emulator { processor: Processor(code), memory: MemoryUnit(hardware, are_loads, trace), site_of }
+  memory = MemoryUnit(hardware, are_loads, trace, keeps_blame)
+  Emulator { processor: Processor(code), memory, site_of }
 }
 
 pub fn Emulator.cycles(self) -> Int { @processor.steps + @stalled }

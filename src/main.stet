@@ -28,6 +28,7 @@ type Positive = Int where it >= 1
 data Run {
   input: cli.FileOrDash?,        // what the program's input device reads
   max_steps: Positive?,          // stop after N instructions
+  blame: Bool,                   // show whose guesses saved or cost the cycles
   trace: Size = 0,               // list the memory unit's first N events
   trace_from: Size = 0,          // start that list at cycle N
   sets: SetCount = 64,           // sets in the cache
@@ -159,7 +160,7 @@ fn run(file: cli.File, options: Run) {
   hardware = options.hardware(loaded)
   trace = Trace(options.trace, options.trace_from)
   var input = open_input(options.input)
-  var emulator = Emulator(loaded.code(), hardware, trace)
+  var emulator = Emulator(loaded.code(), hardware, trace, keeps_blame: options.blame)
   var last_byte: u8? = none
   max_steps = options.max_steps else Int.max_value()
   while emulator.processor.status is :running and emulator.processor.steps < max_steps {

@@ -411,6 +411,249 @@ test "a bad --reach-for is refused by its name, before the program runs" with sc
   })
 }
 
+// Reads three lines, and then uses the two that were guessed from them.
+const head_start_source = """
+  main:
+    set r3, 192
+  .next:
+    load r1, [r2]
+    add r2, r2, 64
+    blt r2, r3, .next
+    store r1, [192]
+    load r1, [256]
+    halt
+  """
+
+test "--blame credits a load with what its guesses saved other accesses" with scenarios {
+  with_tool(() => {
+    write_file("a.asm", head_start_source)
+    ended = run_command("run a.asm --blame")
+    expect ended.exit_code == 0 and ended.stdout == """
+      Cycles in each routine
+      routine  instructions  no guesses  - saved  + crowding  + bus  = cycles  change
+      main               13         513      184           0      0       329  -35.9%
+      (all)              13         513      184           0      0       329  -35.9%
+
+      Guesses made by each load
+      load    issued  timely  late  unused  harmful  dropped  reach  back-offs  pattern
+      main+1       2       0     2       0        0        0      2          0  +64
+      main+5       0       0     0       0        0        0      2          0  none
+
+      Misses, and cycles saved or lost, at each load and store
+      access  instruction      runs  misses  no guesses  saved  crowding  bus
+      main+1  load r1, [r2]       3       3           3      0         0    0
+      main+4  store r1, [192]     1       1           1     93         0    0
+      main+5  load r1, [256]      1       1           1     91         0    0
+
+      Whose guesses saved or cost cycles
+      load    access  saved  crowding  bus   net
+      main+1  (all)     184         0    0  -184
+      main+1  main+5     91         0    0   -91
+      main+1  main+4     93         0    0   -93
+
+      """
+  })
+}
+
+test "a load whose limit is 0 is charged nothing, and the headings stand alone" with scenarios {
+  with_tool(() => {
+    write_file("a.asm", head_start_source)
+    ended = run_command("run a.asm --reach-for main+1=0 --blame")
+    expect ended.exit_code == 0 and ended.stdout == """
+      Cycles in each routine
+      routine  instructions  no guesses  - saved  + crowding  + bus  = cycles  change
+      main               13         513        0           0      0       513      0%
+      (all)              13         513        0           0      0       513      0%
+
+      Guesses made by each load
+      load    issued  timely  late  unused  harmful  dropped  reach  back-offs  pattern
+      main+1       0       0     0       0        0        0      0          0  +64
+      main+5       0       0     0       0        0        0      2          0  none
+
+      Misses, and cycles saved or lost, at each load and store
+      access  instruction      runs  misses  no guesses  saved  crowding  bus
+      main+1  load r1, [r2]       3       3           3      0         0    0
+      main+4  store r1, [192]     1       1           1      0         0    0
+      main+5  load r1, [256]      1       1           1      0         0    0
+
+      Whose guesses saved or cost cycles
+      load  access  saved  crowding  bus  net
+
+      """
+  })
+}
+
+// Two guesses crowd out three lines, and are both used afterwards.
+const two_culprits_source = """
+  warm:
+    load r1, [0x1000]
+    load r1, [0x2000]
+    load r1, [0x3000]
+    set r3, 192
+  first:
+    load r1, [r2 + 0x4000]
+    add r2, r2, 64
+    blt r2, r3, first
+  second:
+    load r1, [r4 + 0x5000]
+    add r4, r4, 64
+    blt r4, r3, second
+  again:
+    load r1, [0x1000]
+    load r1, [0x2000]
+    load r1, [0x3000]
+    load r1, [0x4000 + 192]
+    store r1, [0x5000 + 192]
+    halt
+  """
+
+test "--blame charges a harmful guess for later crowding, and credits it when it's used"
+    with scenarios {
+  with_tool(() => {
+    write_file("a.asm", two_culprits_source)
+    ended = run_command("run a.asm --blame --sets 1 --ways 9 --reach 1")
+    expect ended.exit_code == 0 and ended.stdout == """
+      Cycles in each routine
+      routine  instructions  no guesses  - saved  + crowding  + bus  = cycles  change
+      warm                4         304        0           0      0       304      0%
+      first               9         309        0           0      0       309      0%
+      second              9         309        0           0      0       309      0%
+      again               6         206      200         300      0       306  +48.5%
+      (all)              28       1,128      200         300      0     1,228   +8.9%
+
+      Guesses made by each load
+      load      issued  timely  late  unused  harmful  dropped  reach  back-offs  pattern
+      warm+0         0       0     0       0        0        0      1          0  none
+      warm+1         0       0     0       0        0        0      1          0  none
+      warm+2         0       0     0       0        0        0      1          0  none
+      first+0        1       0     0       0        1        0      1          0  +64
+      second+0       1       0     0       0        1        0      1          0  +64
+      again+0        0       0     0       0        0        0      1          0  none
+      again+1        0       0     0       0        0        0      1          0  none
+      again+2        0       0     0       0        0        0      1          0  none
+      again+3        0       0     0       0        0        0      1          0  none
+
+      Misses, and cycles saved or lost, at each load and store
+      access    instruction             runs  misses  no guesses  saved  crowding  bus
+      warm+0    load r1, [0x1000]          1       1           1      0         0    0
+      warm+1    load r1, [0x2000]          1       1           1      0         0    0
+      warm+2    load r1, [0x3000]          1       1           1      0         0    0
+      first+0   load r1, [r2 + 0x4000]     3       3           3      0         0    0
+      second+0  load r1, [r4 + 0x5000]     3       3           3      0         0    0
+      again+0   load r1, [0x1000]          1       1           0      0       100    0
+      again+1   load r1, [0x2000]          1       1           0      0       100    0
+      again+2   load r1, [0x3000]          1       1           0      0       100    0
+      again+3   load r1, [0x40c0]          1       0           1    100         0    0
+      again+4   store r1, [0x50c0]         1       0           1    100         0    0
+
+      Whose guesses saved or cost cycles
+      load      access   saved  crowding  bus   net
+      first+0   (all)      100       200    0  +100
+      first+0   again+0      0       100    0  +100
+      first+0   again+2      0       100    0  +100
+      first+0   again+3    100         0    0  -100
+      second+0  (all)      100       100    0     0
+      second+0  again+1      0       100    0  +100
+      second+0  again+4    100         0    0  -100
+
+      """
+  })
+}
+
+const bus_victim_source = """
+  main:
+    set r3, 192
+  .next:
+    load r1, [r2]
+    add r2, r2, 64
+    blt r2, r3, .next
+  victim:
+    store r1, [0x8000]
+    load r1, [0x9000]
+    div r1, r1, r0
+    halt
+  """
+
+test "--blame charges waits for the bus, comes before the events, and outlasts a fault"
+    with scenarios {
+  with_tool(() => {
+    write_file("a.asm", bus_victim_source)
+    ended = run_command("run a.asm --blame --interval 100 --trace 2")
+    expect ended.exit_code == 1 and ended.stdout == """
+      Cycles in each routine
+      routine  instructions  no guesses  - saved  + crowding  + bus  = cycles  change
+      main               10         310        0           0      0       310      0%
+      victim              2         202        0           0    196       398  +97.0%
+      (all)              12         512        0           0    196       708  +38.3%
+
+      Guesses made by each load
+      load      issued  timely  late  unused  harmful  dropped  reach  back-offs  pattern
+      main+1         2       0     0       2        0        0      2          0  +64
+      victim+1       0       0     0       0        0        0      2          0  none
+
+      Misses, and cycles saved or lost, at each load and store
+      access    instruction         runs  misses  no guesses  saved  crowding  bus
+      main+1    load r1, [r2]          3       3           3      0         0    0
+      victim+0  store r1, [0x8000]     1       1           1      0         0   97
+      victim+1  load r1, [0x9000]      1       1           1      0         0   99
+
+      Whose guesses saved or cost cycles
+      load    access    saved  crowding  bus   net
+      main+1  (all)         0         0  196  +196
+      main+1  victim+1      0         0   99   +99
+      main+1  victim+0      0         0   97   +97
+
+      Events
+      cycle  line      access  event
+          1  0x000000  main+1  miss
+          1  0x000000          real request starts
+
+      """
+  })
+}
+
+test "a load's own limit wins over its routine's, and --blame shows who still guesses"
+    with scenarios {
+  with_tool(() => {
+    write_file("a.asm", pair_source)
+    ended =
+      run_command("run a.asm --reach-for pair+3=1 --reach-for pair=0 --reach-for single=5 --blame")
+    expect ended.exit_code == 0 and ended.stdout == """
+      8192
+
+      Cycles in each routine
+      routine  instructions  no guesses  - saved  + crowding  + bus  = cycles  change
+      main                4           4        0           0      0         4      0%
+      pair              515      26,115   12,500           0    868    14,483  -44.5%
+      single            386      13,186   10,373           0      4     2,817  -78.6%
+      (all)             905      39,305   22,873           0    872    17,304  -56.0%
+
+      Guesses made by each load
+      load      issued  timely  late  unused  harmful  dropped  reach  back-offs  pattern
+      pair+2         0       0     0       0        0        0      0          0  +64
+      pair+3       126     125     0       1        0        0      1          0  +64
+      single+1     130       0   125       5        0        0      5          0  +64
+
+      Misses, and cycles saved or lost, at each load and store
+      access    instruction              runs  misses  no guesses   saved  crowding  bus
+      main+2    store r2, [0x1000008]       1       0           0       0         0    0
+      pair+2    load r1, [r2 + 0x10000]   128     128         128       0         0  868
+      pair+3    load r1, [r2 + 0x20400]   128       3         128  12,500         0    0
+      single+1  load r1, [r2 + 0x30000]   128     128         128  10,373         0    4
+
+      Whose guesses saved or cost cycles
+      load      access     saved  crowding  bus      net
+      single+1  (all)     10,373         0    0  -10,373
+      single+1  single+1  10,373         0    0  -10,373
+      pair+3    (all)     12,500         0  872  -11,628
+      pair+3    pair+2         0         0  868     +868
+      pair+3    single+1       0         0    4       +4
+      pair+3    pair+3    12,500         0    0  -12,500
+
+      """
+  })
+}
+
 const readme: [u8] = embed "../README.md"
 const two_routines: [u8] = embed "../examples/two_routines.asm"
 
@@ -493,7 +736,9 @@ fn random_options(
   trace_from = option(edit rng, edit command, "--trace-from", default: 0, [1, 500, 3000])
   reach_for = random_limits(edit rng, routines)
   for (name, limit) in reach_for { command.add(" --reach-for {name}={limit}") }
-  plain_run.Options { settings, max_steps, trace, trace_from, reach_for }
+  blame = rng.below(3) > 0
+  if blame { command.add(" --blame") }
+  plain_run.Options { settings, max_steps, trace, trace_from, reach_for, blame }
 }
 
 // Columns are at least two spaces apart.
@@ -536,7 +781,8 @@ test "the compared runs have something in every column, and every kind of event"
     routines = rows.filter(row => row.size == 8 and row[0].starts_with("walk") and row[7].has('%'))
     loads = rows.filter(row => row.size == 10 and row[0].starts_with("walk"))
     accesses = rows.filter(row => row.size == 8 and row[0].has('+'))
-    for body in [routines, loads, accesses] {
+    charges = rows.filter(row => row.size == 6 and row[0].starts_with("walk"))
+    for body in [routines, loads, accesses, charges] {
       for column in 1..body[0].size {
         expect body.any(row => row[column] != "0")
         for other in 0..column { expect body.any(row => row[column] != row[other]) }
@@ -544,6 +790,7 @@ test "the compared runs have something in every column, and every kind of event"
     }
 
     expect routines.any(row => row[7].starts_with("+")) and routines.any(row => row[7].has('-'))
+    expect charges.any(row => row[5].starts_with("+")) and charges.any(row => row[5].has('-'))
     expect loads.any(row => row[9].words().count() == 3)
     events = [
       "miss",
@@ -561,5 +808,41 @@ test "the compared runs have something in every column, and every kind of event"
       "reach becomes 4",
     ]
     for event in events { expect rows.any(row => row.last() == event) }
+  })
+}
+
+// The cells of a table's rows, below its title and headings.
+fn body_of(table_text: Str) -> List<List<Text>> { table_text.lines()[2..].map(cells_of) }
+
+fn number_in(cell: Str) -> Int { cell.replace(",", "").to_int() else panic("it's a number") }
+
+// This reads only what's printed, and so doesn't depend on the rules for whom to charge.
+test "--blame only adds its table, which charges each cycle once and only to a load that guessed" (
+  seed: Int,
+) with scenarios {
+  set_time_limit(120s)
+  var rng = random.new(seed), command = "run a.asm"
+  routines = workloads.routines(edit rng)
+  _ = random_options(edit rng, edit command, routines)
+  with_tool(() => {
+    write_file("a.asm", plain_processor.source_of(routines))
+    without = run_command(command.replace(" --blame", ""))
+    blamed = run_command("{command} --blame")
+    expect blamed.exit_code == without.exit_code and blamed.stderr == without.stderr
+
+    var parts = blamed.stdout.split_text("\n\n").map(part => "{part}")
+    at = parts.find_where(part => part.starts_with("Whose")) else panic("there's no table")
+    charges = body_of(parts.remove(at))
+    expect parts.join("\n\n").trim_end() == without.stdout.trim_end()
+
+    for access in body_of(parts[at - 1]) {
+      named = charges.filter(row => row[1] == access[0])
+      for column in 0..3 {
+        expect named.sum(row => number_in(row[2 + column])) == number_in(access[5 + column])
+      }
+    }
+
+    guessers = body_of(parts[at - 2]).filter(load => load[1] != "0").map(load => load[0])
+    expect charges.all(row => guessers.has(row[0]))
   })
 }

@@ -1,6 +1,6 @@
 // Works out all that `run` should print, from the plain processor and the model alone. The "no
 // guesses" columns come from really running the program a second time, with guessing off.
-import ./model { Model, Settings }
+import ./model { Debit, Model, Settings }
 import ./plain_processor { Operation, PlainProcessor, Routine }
 
 pub data Options {
@@ -9,6 +9,7 @@ pub data Options {
   trace: Int,
   trace_from: Int,
   reach_for: List<(Text, Int)>,
+  blame: Bool,
 }
 
 // `report` has the cells of each line, without the empty ones.
@@ -92,6 +93,34 @@ fn access_row(place: Str, operation: Operation, stalls: [Stall]) -> List<Text> {
   words("{place}|{operation.source()}") + cells(counts)
 }
 
+fn net(debits: [Debit]) -> Int {
+  debits.sum(debit => if debit.column == "saved" { -debit.cycles } else { debit.cycles })
+}
+
+fn blame_row(names: Str, debits: [Debit]) -> List<Text> {
+  sign = ["-", "", "+"][net(debits).sign() + 1]
+  words(names) + cells(model.columns(debits)) + words("{sign}{net(debits).abs().with_commas()}")
+}
+
+// Groups debits by an instruction, in the table's order.
+fn ranked(debits: [Debit], instruction: fn(Debit) -> Int) -> List<List<Debit>> {
+  groups = Set.of(debits.map(instruction)).map(at => debits.filter(d => instruction(d) == at))
+  groups.sorted_by(group => (-net(group), instruction(group[0])))
+}
+
+fn blame_rows(debits: [Debit], places: [Text]) -> List<List<Text>> {
+  var rows = List<List<Text>>()
+  for of_load in ranked(debits, debit => debit.load) {
+    load = places[of_load[0].load]
+    rows.push(blame_row("{load}|(all)", of_load))
+    for of_access in ranked(of_load, debit => debit.access) {
+      rows.push(blame_row("{load}|{places[of_access[0].access]}", of_access))
+    }
+  }
+
+  rows
+}
+
 fn event_row(note: model.Note, places: [Text]) -> List<Text> {
   place = if note.site is some(site) { "{places[site]}|" } else { "" }
   cells([note.cycle]) + words("0x{(note.line * 64).hex(6)}|{place}{note.text}")
@@ -152,6 +181,12 @@ pub fn expected(routines: [Routine], input: [u8], options: Options) -> Expected 
   report.push(words("access|instruction|runs|misses|no guesses|saved|crowding|bus"))
   for at, operation in code {
     if operation.is_access() { report.push(access_row(places[at], operation, stalls[at])) }
+  }
+
+  if options.blame {
+    report += [[], words("Whose guesses saved or cost cycles")]
+    report.push(words("load|access|saved|crowding|bus|net"))
+    report += blame_rows(run.memory.debits, places)
   }
 
   notes = run.memory.notes.filter(note => note.cycle >= options.trace_from)

@@ -1,5 +1,6 @@
 // Formats a finished run for the engineer. README.md explains the columns.
 import unicode
+import ./blame { Blame, Charge }
 import ./emulator { Emulator }
 import ./memory_map { line_size }
 import ./program { Program }
@@ -10,6 +11,7 @@ pub fn report(program: Program, run: Emulator) -> Text {
     guess_table(program, run),
     cost_table(program, run),
   ]
+  if run.memory.blame is some(blame) { sections.push(blame_table(program, blame)) }
   if not run.memory.ledger.trace.events.is_empty() { sections.push(trace_table(program, run)) }
   sections.join("\n")
 }
@@ -121,6 +123,25 @@ fn cost_table(program: Program, run: Emulator) -> Text {
   }
 
   section("Misses, and cycles saved or lost, at each load and store", rows, text_columns: [0, 1])
+}
+
+fn blame_table(program: Program, blame: Blame) -> Text {
+  names = program.site_names()
+  var rows: List<List<Text>> = [texts(["load", "access", "saved", "crowding", "bus", "net"])]
+  for account in blame.accounts() {
+    load = names[account.load].place
+    rows.push(blame_row(load, "(all)", account.total))
+    for (access, charge) in account.by_access {
+      rows.push(blame_row(load, names[access].place, charge))
+    }
+  }
+
+  section("Whose guesses saved or cost cycles", rows, text_columns: [0, 1])
+}
+
+fn blame_row(load: Str, access: Str, charge: Charge) -> List<Text> {
+  net = "{if charge.net() > 0 { "+" } else { "" }}{charge.net().with_commas()}"
+  texts([load, access]) + numbers([charge.saved, charge.crowding, charge.bus]) + [net]
 }
 
 fn trace_table(program: Program, run: Emulator) -> Text {

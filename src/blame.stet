@@ -28,11 +28,38 @@ pub fn Charge.net(self) -> Int { @crowding + @bus - @saved }
 // For each site, what it was saved or cost by each load. A load that did neither has no entry.
 pub type Blame { pub readonly by_access: List<Map<Size, Charge>> }
 
+// These add up what all loads are charged for an access.
+pub spec fn Blame.saved_at(self, access: Int) -> Int {
+  @by_access[access].values().sum(charge => charge.saved)
+}
+
+pub spec fn Blame.crowding_at(self, access: Int) -> Int {
+  @by_access[access].values().sum(charge => charge.crowding)
+}
+
+pub spec fn Blame.bus_at(self, access: Int) -> Int {
+  @by_access[access].values().sum(charge => charge.bus)
+}
+
 pub fn Blame.new(sites: Size) -> Blame {
   Blame { by_access: List.filled(sites, Map<Size, Charge>()) }
 }
 
 pub fn Blame.charge(edit self, load: Size, access: Size, charge: Charge) {
+  claim @by_access.size == old @by_access.size
+  claim every at in 0..@by_access.size {
+    @saved_at(at) == (old self).saved_at(at) + (if at == access { charge.saved } else { 0 })
+  }
+
+  claim every at in 0..@by_access.size {
+    @crowding_at(at)
+      == (old self).crowding_at(at) + (if at == access { charge.crowding } else { 0 })
+  }
+
+  claim every at in 0..@by_access.size {
+    @bus_at(at) == (old self).bus_at(at) + (if at == access { charge.bus } else { 0 })
+  }
+
   @by_access[access].get_or_insert(load, Charge {}).add(charge)
 }
 

@@ -80,6 +80,15 @@ pub type MemoryUnit {
     throttle.max_reach == @hardware.limit_of(site) and throttle.is_fixed == @hardware.is_reach_fixed
   }
 
+  // No cycle is charged twice or left out.
+  claim if @blame is some(blame) {
+    blame.by_access.size == @sites.size and every at, site in @sites {
+      blame.saved_at(at) == site.costs.saved
+        and blame.crowding_at(at) == site.costs.lost_to_crowding
+        and blame.bus_at(at) == site.costs.lost_to_bus
+    }
+  }
+
 // Each guess that a load has issued has one outcome, or else is still on the bus or in the cache.
 spec fn MemoryUnit.is_balanced(self) -> Bool {
   every site: Int {
@@ -267,7 +276,7 @@ fn MemoryUnit.request(edit self, line: Line, now: Int, is_plain_hit: Bool) {
 
 fn MemoryUnit.guess_ahead(edit self, site: Size, address: RamAddress, now: Int) {
   claim @bus.has_only_queued_since(old @bus, now) and @hardware == old @hardware
-  claim @sites.size == old @sites.size
+  claim @sites.size == old @sites.size and identical(@blame, old @blame)
   claim every other in 0..@sites.size { @sites[other].costs == (old @sites)[other].costs }
   claim if @hardware.is_guessing_off() and (old self).is_not_looking_ahead() {
     @bus == old @bus and @is_not_looking_ahead()

@@ -41,12 +41,20 @@ pub spec fn Blame.bus_at(self, access: Int) -> Int {
   @by_access[access].values().sum(charge => charge.bus)
 }
 
+pub spec fn Blame.spares(self, load: Size) -> Bool {
+  every charges in @by_access { not charges.has(load) }
+}
+
 pub fn Blame.new(sites: Size) -> Blame {
   Blame { by_access: List.filled(sites, Map<Size, Charge>()) }
 }
 
 pub fn Blame.charge(edit self, load: Size, access: Size, charge: Charge) {
   claim @by_access.size == old @by_access.size
+  claim every other: Size {
+    if other != load and (old self).spares(other) { @spares(other) }
+  }
+
   claim every at in 0..@by_access.size {
     @saved_at(at) == (old self).saved_at(at) + (if at == access { charge.saved } else { 0 })
   }

@@ -88,6 +88,11 @@ pub spec fn Bus.open_guesses(self, site: Int) -> Int {
   @on_its_way.count(transfer => transfer.guessed_by is some(owner) and owner == site)
 }
 
+pub spec fn Bus.has_no_guess_by(self, site: Size) -> Bool {
+  (every guess in @waiting_guesses { guess.site != site })
+    and every transfer in @on_its_way { transfer.guessed_by != site }
+}
+
 pub fn Bus.new(latency: Cycles, interval: Cycles, queue_size: Size) -> Bus {
   Bus { latency, interval, queue_size }
 }

@@ -30,6 +30,10 @@ pub spec fn Cache.has_no_guesses(self) -> Bool {
   every slot in @slots { slot.guessed_by is none }
 }
 
+pub spec fn Cache.has_no_guess_by(self, site: Size) -> Bool {
+  every slot in @slots { slot.guessed_by != site }
+}
+
 pub fn Cache.new(sets: SetCount, ways: WayCount) -> Cache {
   Cache { sets, ways, slots: List.filled(sets * ways, Slot {}) }
 }

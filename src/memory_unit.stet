@@ -89,6 +89,24 @@ pub type MemoryUnit {
     }
   }
 
+  // A load whose limit is 0 issues no guess, and is charged nothing.
+  claim @ledger.tallies.size == @sites.size and @ledger.throttles.size == @sites.size
+  claim every site in 0..@sites.size {
+    if @hardware.limit_of(site) == 0 { @has_never_guessed(site) }
+  }
+  claim if @blame is some(blame) {
+    every site in 0..@sites.size {
+      if @hardware.limit_of(site) == 0 { blame.spares(site) }
+    }
+  }
+
+spec fn MemoryUnit.has_never_guessed(self, site: Size) -> Bool {
+  @ledger.tallies[site].issued == 0
+    and @sites[site].predictor.is_idle()
+    and @bus.has_no_guess_by(site)
+    and @cache.has_no_guess_by(site)
+}
+
 // Each guess that a load has issued has one outcome, or else is still on the bus or in the cache.
 spec fn MemoryUnit.is_balanced(self) -> Bool {
   every site: Int {

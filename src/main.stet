@@ -74,6 +74,7 @@ spec fn Run.describe(self, hardware: Hardware) -> Bool {
     and hardware.queue_size == @queue
     and hardware.max_reach == @reach
     and hardware.is_reach_fixed == @fixed
+    and if @reach_for.is_empty() { hardware.own_limits.is_empty() }
 }
 
 data Assemble {
@@ -152,6 +153,11 @@ fn run(file: cli.File, options: Run) {
 
   // It ran on the hardware that the options ask for, and every guess in it has its outcome.
   claim before report.report(_, reported) { options.describe(reported.memory.hardware) }
+  claim before report.report(_, reported) {
+    options.reach_for.is_empty()
+      or any reach_limits.resolve returned limits { reported.memory.hardware.own_limits == limits }
+  }
+
   claim before report.report(_, reported) {
     every site: Int { reported.memory.ledger.open_guesses(site) == 0 }
   }

@@ -22,10 +22,36 @@ pub fn parse(options: [Text]) -> Map<Text, Reach> {
 
 fn parse_limit(number: Str?) -> Reach? { Reach.of(try (try number).to_int()) }
 
+spec fn is_load_named(site: SiteName, name: Text) -> Bool {
+  site.is_load and (site.place == name or site.routine == name)
+}
+
 // Turns limits by name into limits by site.
 pub fn resolve(by_name: Map<Text, Reach>, sites: [SiteName]) -> Map<Size, Reach> {
+  // A load's own name wins over its routine's, and no other site gets a limit.
+  claim if succeeds {
+    every number, site in sites {
+      result.get(number)
+        == if not site.is_load {
+          none
+        } else if by_name.has(site.place) {
+          by_name.get(site.place)
+        } else {
+          by_name.get(site.routine)
+        }
+    }
+  }
+
+  // It refuses just when some name matches no load.
+  claim succeeds == every name, _ in by_name { sites.any(site => is_load_named(site, name)) }
+
   var by_site = Map<Size, Reach>(), matched = Set<Text>()
   for number, site in sites {
+    invariant every name in matched { sites.any(load => is_load_named(load, name)) }
+    invariant every name, _ in by_name {
+      matched.has(name) or every earlier in sites[..number] { not is_load_named(earlier, name) }
+    }
+
     if not site.is_load { continue }
     by_site[number] = by_name.get(site.place) else by_name.get(site.routine) else continue
     matched.add(site.place)

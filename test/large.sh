@@ -66,3 +66,27 @@ seq 100000 > numbers
   [ "$(wc -c)" -ge 100000000 ]
 }
 head -c 90000 numbers | tail -c 50000 | cmp -n 50000 - out
+
+# Each access's rows in the --blame table have to add up to its saved, crowding and bus.
+expect_all_charged() {
+  tr -d , < "$1" | awk '
+    /^access / { table = "costs"; next }
+    /^load +access / { table = "blame"; next }
+    /^$/ { table = "" }
+    table == "costs" { for (n = 0; n < 3; n++) left[$1, n] = $(NF - n) }
+    table == "blame" && $2 != "(all)" { rows += 1; for (n = 0; n < 3; n++) left[$2, n] -= $(5 - n) }
+    END { for (key in left) if (left[key] != 0) exit 1; exit rows == 0 }'
+}
+
+for options in '' '--sets 1 --ways 1 --fixed' '--latency 1000000 --interval 1000000' \
+  '--reach 0 --reach-for sum=262144 --fixed'
+do
+  "$PROGRAM" run all_of_ram.asm --blame $options > out
+  expect_all_charged out
+done
+
+# Every tenth of the 100,000 loads gets a limit of 0, and then is never charged.
+limits=$(awk 'BEGIN { for (n = 10; n <= 100000; n += 10) print "--reach-for main+" n "=0" }')
+"$PROGRAM" run many_loads.bin --blame --interval 100 --reach-for main=262144 $limits > out
+expect_all_charged out
+sed -n '/^Whose/,$p' out | awk '$1 ~ /0$/ { exit 1 }'

@@ -34,6 +34,37 @@ Guessing takes 61% off `sum_array`. In `look_up`, the load at `look_up+8` sees a
 
 `run --help` lists the options. The exit code is 0 if the program halts, 1 if it faults or reaches `--max-steps`, 2 for a bad file or option, and 3 if output can't be written.
 
+## Finding a costly load, and reining it in
+On a slow bus, `look_up` loses 3.5%. The report shows that nearly all of that falls on `look_up+17`, which never guesses. `--blame` adds a table of whose guesses did it:
+
+    ./fetchahead run examples/two_routines.asm --interval 100 --blame
+
+    Whose guesses saved or cost cycles
+    load         access         saved  crowding    bus       net
+    look_up+8    (all)              0     3,878  5,769    +9,647
+    look_up+8    look_up+17         0     3,878  5,769    +9,647
+    sum_array+3  (all)        262,068       100  1,412  -260,556
+    sum_array+3  look_up+17         0       100  1,195    +1,295
+    sum_array+3  look_up+8          0         0    217      +217
+    sum_array+3  sum_array+3  262,068         0      0  -262,068
+
+Each load has a row of totals, and then a row for each load or store that it saved or cost anything. *Net* is crowding + bus - saved, and the highest comes first. So the suspect is `look_up+8`, which cost 9,647 cycles and saved none. To test that, stop it guessing, and leave the other loads as they are:
+
+    ./fetchahead run examples/two_routines.asm --interval 100 --blame --reach-for look_up+8=0
+
+    Whose guesses saved or cost cycles
+    load         access         saved  crowding    bus       net
+    sum_array+3  (all)        262,068       100  1,412  -260,556
+    sum_array+3  look_up+17         0       100  1,195    +1,295
+    sum_array+3  look_up+8          0         0    217      +217
+    sum_array+3  sum_array+3  262,068         0      0  -262,068
+
+Now `look_up` loses 0.5%, all of it to guesses that `sum_array` left behind.
+
+**Net is an account of this run, and no forecast.** Once one load stops guessing, another may take over its lines. If two loads read the same array, the first can get all the credit, and yet stopping it costs little, since the second then guesses those lines. So run again, and compare the cycles.
+
+`--reach-for NAME=N` may be repeated, and needs no `--blame`. NAME is a load, or a routine for all of its loads, and a load's own name wins. N is from 0 to 262144, and takes the place of `--reach` for those loads, even if it's higher. So `--reach 0 --reach-for sum_array=16` lets only that routine guess. At 0 a load never guesses, but it still learns its pattern and can use other loads' guesses. A NAME that matches no load or is given twice is refused.
+
 ## Reading the report
 A load is named by its place in its routine, counting from 0. Each issued guess gets whichever of these outcomes happens first:
 
@@ -48,18 +79,23 @@ A *dropped* guess never reached the bus. *Reach* and *pattern* are as they stood
 
 A second cache that never guesses runs beside the real one, and gives the *no guesses* columns. Three more columns account for the whole difference in cycles, for each routine and for each load and store:
 
-| Column | Cycles that were |
-|-|-|
-| saved | saved where a miss became a hit, or a shorter miss |
-| crowding | lost where a hit became a miss |
-| bus | lost where a miss took longer, since a guess had just taken the bus |
+| Column | Cycles that were | `--blame` charges the load whose guess |
+|-|-|-|
+| saved | saved where a miss became a hit, or a shorter miss | brought the line or is bringing it, even if that guess was counted harmful |
+| crowding | lost where a hit became a miss | the miss makes harmful, or else arrived first of those that are still unused in the set |
+| bus | lost where a miss took longer, since a guess had just taken the bus | last started on the bus before the miss |
 
 ## The memory unit
 - **Time.** An instruction takes one cycle, and a load or a store that misses stalls until its line arrives.
 - **The cache** has `--sets` (64) sets of `--ways` (4) lines of 64 bytes, and evicts the least recently used.
 - **The bus** starts at most one line every `--interval` (10) cycles, which arrives `--latency` (100) cycles later. Up to `--queue` (16) guesses wait for it in order, behind any real request.
 - **Learning.** Each load remembers the last 16 differences between its addresses. Once a run of 1 to 16 differences has come twice in a row, the load follows it ahead, and guesses the lines that it crosses, until the pattern breaks.
-- **Reach** is how many lines ahead a load guesses. It starts at 2, and is reviewed after every 16 outcomes. It's halved if 4 were harmful or fewer than 8 were used. Otherwise it's doubled, up to `--reach` (16), if 12 were used and more were late than harmful. At 0 the load pauses, and later tries again. A used guess is left out of the review if its line would have been a hit with no guessing, since it only brought back what guesses had pushed out.
+- **Reach** is how many lines ahead a load guesses. Its limit is `--reach` (16), or the load's `--reach-for`. It starts at 2, or at the limit if that's lower, and is reviewed after every 16 outcomes. It's halved if 4 were harmful or fewer than 8 were used. Otherwise it's doubled, up to the limit, if 12 were used and more were late than harmful. At 0 the load pauses, and later tries again unless its limit is 0. A used guess is left out of the review if its line would have been a hit with no guessing, since it only brought back what guesses had pushed out.
+
+### The limits of backing off
+A load can go on costing more than it saves, in two ways. `--blame` shows both, and `--reach-for` stops them.
+- **A review counts guesses and not cycles.** Up to 3 harmful guesses in 16 pass, though each can cost a miss for every way of its set, and a paused load does harm again each time that it retries. 2,000 passes over a 16 KiB array, a line at a time, lose 9% by default, and 655% with `--sets 1 --ways 256`.
+- **A wrong guess isn't counted until it's evicted or does harm.** So in a large cache, a load can waste a slow bus and never back off.
 
 ## Writing programs
 There are 16 registers of 32 bits. `r0` is always 0, and `call` leaves its return address in `r15`. Arithmetic is unsigned, and wraps.
@@ -82,7 +118,7 @@ Code is kept apart from the 16 MiB of RAM, which starts as zeros. Three uncached
 | `output` | 0x1000004 | A store writes a byte. |
 | `print` | 0x1000008 | A store writes a decimal number and a newline. |
 
-With the default hardware it runs about 75 to 500 million instructions a second. Ways and lines in flight are searched one by one, so thousands of either make it much slower: reading all of RAM takes seconds with 4,096 ways, and minutes with 262,144.
+With the default hardware it runs about 75 to 500 million instructions a second. Ways and lines in flight are searched one by one, so thousands of either make it much slower: reading all of RAM takes seconds with 4,096 ways, and minutes with 262,144. `--blame` takes about 500 bytes for each row of its table.
 
 ## What's proved, and what's tested
 Proved, for any run in which the emulator itself doesn't crash:
@@ -93,20 +129,23 @@ Proved, for any run in which the emulator itself doesn't crash:
 | The bus never starts a guess while a real request is waiting. No access stalls for as long as the latency plus the interval. | The exact stall is only tested. |
 | No line has two requests at once, whether they're waiting or on their way. | That a cached line isn't guessed is only tested. |
 | In the run that's reported, each load's four outcomes add up to the guesses that it issued. A guess stays with the load that it was queued for. | That it's queued for the right load, and which outcome it gets, are only tested. |
-| An outcome changes a reach only at a review, and then by the rule above. A reach never passes its limit, and a fixed one never changes. A load that isn't fixed stops guessing if it's given nothing but harmful outcomes. Unless guessing is off, it has a reach of 1 again within 16,384 runs. | That the load's outcomes and runs are passed on to be counted, which outcomes are left out of a review, each pause's length, and that guesses keep within the reach are only tested. |
-| Each access adds a *no guesses* stall that depends only on the cache's shape, the latency and the lines that the program has used. With `--reach 0`, it stalls for exactly that long. | The cache's choice of what to evict, the counts of misses, and the split into saved, crowding and bus are only tested. |
+| An outcome changes a reach only at a review, and then by the rule above. A reach never passes its limit, and a fixed one never changes. A load that isn't fixed stops guessing if it's given nothing but harmful outcomes. Unless its limit is 0, it has a reach of 1 again within 16,384 runs. | That the load's outcomes and runs are passed on to be counted, which outcomes are left out of a review, each pause's length, and that guesses keep within the reach are only tested. |
+| Each access adds a *no guesses* stall that depends only on the cache's shape, the latency and the lines that the program has used. With `--reach 0` and no `--reach-for` above 0, it stalls for exactly that long. | The cache's choice of what to evict, the counts of misses, and the split into saved, crowding and bus are only tested. |
+| What `--blame` charges to loads for an access adds up to exactly that access's saved, crowding and bus. | That there's a load to charge is checked at every charge. Which load it is, the table's totals and order, and that `--blame` changes nothing else are only tested. |
+| A load whose limit is 0 issues no guess, and is charged nothing. | That it still learns and uses others' guesses is only tested. |
+| A load gets the limit that's given for its own name, or else for its routine's, or else `--reach`. Matching refuses a NAME that fits no load, and no other. | Reading `NAME=N`, refusing a repeat, and finding each load's name are only tested. |
 | The instructions' counts add up to the steps taken, and the loads' and stores' stalls to the cycles stalled. | Adding them up by routine is only tested. |
-| The run that's reported took at most `--max-steps` instructions, and exactly that many if it was stopped. Its caches, bus and loads were built with the values of `--sets`, `--ways`, `--latency`, `--interval`, `--queue`, `--reach` and `--fixed`. | Reading the command line, and the defaults, are only tested. |
+| The run that's reported took at most `--max-steps` instructions, and exactly that many if it was stopped. Its caches, bus and loads were built with the values of `--sets`, `--ways`, `--latency`, `--interval`, `--queue` and `--fixed`, and with those limits. | Reading the command line, and the defaults, are only tested. |
 
 It's also proved that no file can crash the reader of byte programs.
 
 Nothing is proved of the printed report, the trace, what's learned or the assembler. Besides examples, the tests use plain versions that call none of the emulator's code:
 - Random code runs on a plain processor, a step at a time.
-- Random accesses run on a memory unit that ticks through every cycle, which gives each stall, outcome, reach, pattern and event.
+- Random accesses run on a memory unit that ticks through every cycle, which gives each stall, outcome, reach, pattern, charge and event.
 - Random programs run through the whole command with random options. Every cell of the report and the trace has to match, and the *no guesses* columns have to match a second run with guessing off.
 
 Backing off isn't proved to make guessing pay. It's tested, on random loops over data that fits in the cache, that a load which gains nothing soon pauses if it keeps wasting guesses.
 
-Two reports are also worked by hand, and the sample at the top of this page is compared with the tool's output.
+Two reports are also worked by hand, six come from the request for `--blame` and `--reach-for`, and the samples on this page are compared with the tool's output.
 
 Indexes and counters in the rest of the program are checked as it runs, and a failed check ends it with exit code 101.

@@ -667,6 +667,44 @@ test "the report that README.md shows is the one that's printed" with scenarios 
   })
 }
 
+test "README.md's walk through --blame shows what's printed" with scenarios {
+  set_time_limit(120s)
+  (options, change) = each(
+    ("--interval 100 --blame", "3.5%"),
+    ("--interval 100 --blame --reach-for look_up+8=0", "0.5%"),
+  )
+  with_tool(() => {
+    write_file("a.asm", two_routines)
+    parts = run_command("run a.asm {options}").stdout.split_text("\n\n").map(part => "{part}")
+    indented = parts[4].lines().map(line => "    {line}\n").join("")
+    expect readme.contains("two_routines.asm {options}\n\n{indented}\n")
+    expect body_of(parts[1])[3].last() == "+{change}"
+    expect readme.contains("`look_up` loses {change}")
+  })
+}
+
+test "once one load stops guessing, another may take over its lines" with scenarios {
+  (options, guesser) = each(("", "f+1"), (" --reach-for f+1=0", "f+2"))
+  with_tool(() => {
+    write_file(
+      "a.asm",
+      """
+        f: set r3, 8192
+        .next:
+          load r1, [r2]
+          load r1, [r2 + 4]
+          add r2, r2, 64
+          blt r2, r3, .next
+          halt
+        """,
+    )
+    ended = run_command("run a.asm --blame{options}")
+    charges = body_of(ended.stdout.cut_text("Whose").1 else "")
+    expect charges.map(row => "{row[0]} {row[1]}") == ["{guesser} (all)", "{guesser} f+1"]
+    expect number_in(charges[0][2]) > 10_000
+  })
+}
+
 test "hardware that makes no sense is refused" with scenarios {
   with_tool(() => {
     write_file("a.asm", stream_source)

@@ -1,19 +1,21 @@
 # Notes
 
 ## Open questions about the spec
-None.
+- Where does a guess belong if it's issued in the warm-up and gets its outcome afterwards? The ticket doesn't say. It's taken to be the warm-up's, and is left out along with its outcome, so that each row's outcomes still add up to its issued. Counting it as issued in the rest of the run would add up too.
 
 ## Rules that must always hold
 1. A guess never faults or touches a device.
 2. Guessing never changes a program's result.
 3. A waiting real request always goes ahead of a waiting guess.
-4. Every issued guess is counted in exactly one outcome, for the load that made it.
+4. Every issued guess is counted in exactly one outcome, for the load that made it. The report has both the guess and its outcome, or neither if it was issued in the warm-up.
 5. A line that's already on its way isn't requested again.
 6. A load whose guesses crowd out useful data backs off.
 7. The cycles reported for "without guesses" are what the program really takes with guessing off.
 8. For every load and store, the `--blame` rows that name it as the access add up to exactly its saved, crowding and bus. No cycle is charged twice or left out.
 9. `--blame` only adds its table to what a run prints.
 10. A load whose limit is 0 issues no guess, and is charged nothing.
+11. A warm-up changes only what's reported. The program's output, the exit code, the events, and each load's final reach and pattern are the same with it as without.
+12. The warm-up's instructions and cycles, added to those of the routines' `(all)` row, are exactly those of the same run without `--warm-up`.
 
 ## Other rules that a user would notice
 - A guess is harmful if it's still unused and taking up room in a cache set when the program misses a line of that set that it would have hit with no guessing. A wrong guess that only delays a real request on the bus is unused, and the delay is reported in cycles.
@@ -42,6 +44,9 @@ None.
 - `--reach-for NAME=N` stands in for `--reach` at a load, or at every load of a routine. A load's own name wins, in either order.
 - NAME has to be spelled as the report has it, so `scan+05` matches nothing. A NAME is refused if it's given twice, even with the same N. A routine's name is accepted even if all its loads have their own.
 - If a byte program repeats a routine's name, a NAME covers every load that it fits, and `--blame` keeps their rows apart.
+- A warm-up of C cycles is cycles 0 to C - 1. A guess that's issued or dropped, or a back-off, is counted if it happens in cycle C or later, even if the guess was queued in the warm-up.
+- A guess from the warm-up still counts in its load's review. What it saves or costs a later access is reported, and `--blame` charges it to its load, which may show no guess issued.
+- A run has ended within the warm-up if no instruction finishes after it, whether it halts, faults or is stopped. Then the guesses that are left aren't counted either.
 - A program that faults or is stopped still gets its report, with any `--blame` table. The instruction that faulted isn't counted.
 - Dividing by zero, an unaligned word, using a device the wrong way round and running past the last instruction are faults. A shift uses the low 5 bits of its count.
 - An interrupted run gets no report, so a program that never halts needs `--max-steps`.

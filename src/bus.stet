@@ -6,7 +6,11 @@ import ./memory_map { Line }
 pub type Cycles = Int where 1 <= it <= 1_000_000
 
 // `guessed_by` is none for a real request, and for a guess that a real request has caught up with.
-pub data Transfer { line: Line, arrives_at: Int, guessed_by: Size? }
+pub data Transfer { line: Line, arrives_at: Int, guessed_by: Size?, is_from_warm_up: Bool = false }
+
+pub fn Transfer.guess(self) -> Guess? {
+  Guess { line: @line, site: try @guessed_by, is_from_warm_up: @is_from_warm_up }
+}
 
 pub type Bus {
   pub readonly latency: Cycles,   // From a line's start to its arrival.
@@ -83,9 +87,11 @@ pub spec fn Bus.has_only_queued_since(self, before: Bus, now: Int) -> Bool {
     and before.free_at <= @free_at <= max(before.free_at, now)
 }
 
-// How many of a load's guesses are on their way with no outcome yet.
+// How many of a load's guesses since the warm-up are on their way with no outcome yet.
 pub spec fn Bus.open_guesses(self, site: Int) -> Int {
-  @on_its_way.count(transfer => transfer.guessed_by is some(owner) and owner == site)
+  @on_its_way.count(transfer => {
+    not transfer.is_from_warm_up and transfer.guessed_by is some(owner) and owner == site
+  })
 }
 
 pub spec fn Bus.has_no_guess_by(self, site: Size) -> Bool {
@@ -133,9 +139,9 @@ pub fn Bus.request(edit self, line: Line, now: Int) -> Request {
   claim (@waiting_real == line) == not (old @on_its_way).any(transfer => transfer.line == line)
 
   if @on_its_way.find_where(transfer => transfer.line == line) is some(at) {
-    site = @on_its_way[at].guessed_by else panic("the last real request has arrived")
+    guess = @on_its_way[at].guess() else panic("the last real request has arrived")
     @on_its_way[at].guessed_by = none
-    return :caught_up(Guess { line, site })
+    return :caught_up(guess)
   }
 
   @free_at = max(@free_at, now)
@@ -199,6 +205,11 @@ pub fn Bus.take_arrival(edit self) -> Transfer {
   require not @on_its_way.is_empty()
 
   @on_its_way.remove(0)
+}
+
+// A guess that's still waiting hasn't been issued, and so isn't the warm-up's.
+pub fn Bus.end_warm_up(edit self) {
+  for edit transfer in @on_its_way { transfer.is_from_warm_up = true }
 }
 
 pub fn Bus.take_waiting_guesses(edit self) -> List<Guess> { replace(edit @waiting_guesses, []) }

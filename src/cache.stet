@@ -11,8 +11,13 @@ pub type WayCount = Int where 1 <= it <= line_count
 
 // An empty slot was used at 0, so it's filled before anything is evicted. `guessed_by` stays until
 // the program uses the line, even after the guess has been counted as harmful.
-data Slot { line: Line? = none, used_at: Int = 0, guessed_by: Size? = none, is_open: Bool = false }
-  where guessed_by is none or line is not none, not is_open or guessed_by is not none
+data Slot {
+  line: Line? = none,
+  used_at: Int = 0,
+  guessed_by: Size? = none,
+  is_open: Bool = false,
+  is_from_warm_up: Bool = false,
+} where guessed_by is none or line is not none, not is_open or guessed_by is not none
 
 pub type Cache {
   pub readonly sets: SetCount,
@@ -21,9 +26,11 @@ pub type Cache {
   uses: Int = 0,
 } where slots.size == sets * ways
 
-// How many of a load's guesses are in the cache with no outcome yet.
+// How many of a load's guesses since the warm-up are in the cache with no outcome yet.
 pub spec fn Cache.open_guesses(self, site: Int) -> Int {
-  @slots.count(slot => slot.is_open and slot.guessed_by is some(owner) and owner == site)
+  @slots.count(slot => {
+    slot.is_open and not slot.is_from_warm_up and slot.guessed_by is some(owner) and owner == site
+  })
 }
 
 pub spec fn Cache.has_no_guesses(self) -> Bool {
@@ -69,7 +76,12 @@ pub inline fn Cache.touch(edit self, line: Line) -> Lookup {
 }
 
 // Adds a line that isn't present, and returns the unused guess that it evicted, if any.
-pub fn Cache.fill(edit self, line: Line, guessed_by: Size?) -> Guess? {
+pub fn Cache.fill(
+  edit self,
+  line: Line,
+  guessed_by: Size?,
+  is_from_warm_up: Bool = false,
+) -> Guess? {
   first = @first_slot(line)
   var oldest = first
   for at in first + 1..first + @ways {
@@ -78,7 +90,8 @@ pub fn Cache.fill(edit self, line: Line, guessed_by: Size?) -> Guess? {
 
   evicted = @take_guess(oldest)
   @uses += 1
-  @slots[oldest] = Slot { line, used_at: @uses, guessed_by, is_open: guessed_by is not none }
+  is_open = guessed_by is not none
+  @slots[oldest] = Slot { line, used_at: @uses, guessed_by, is_open, is_from_warm_up }
   evicted
 }
 
@@ -110,7 +123,7 @@ inline fn Cache.find_oldest(self, line: Line, is_wanted: fn(Slot) -> Bool) -> Si
 pub fn Cache.take_all_guesses(edit self) -> List<Guess> {
   claim every site: Int {
     @open_guesses(site) == 0
-      and result.count(guess => guess.site == site) == (old self).open_guesses(site)
+      and result.count(guess => guess.counts_for(site)) == (old self).open_guesses(site)
   }
 
   claim if (old self).has_no_guesses() { self == old self }
@@ -118,7 +131,7 @@ pub fn Cache.take_all_guesses(edit self) -> List<Guess> {
   var taken = List<Guess>()
   for at in 0..@slots.size {
     invariant every site: Int {
-      @open_guesses(site) + taken.count(guess => guess.site == site)
+      @open_guesses(site) + taken.count(guess => guess.counts_for(site))
         == (old self).open_guesses(site)
     }
 
@@ -128,10 +141,16 @@ pub fn Cache.take_all_guesses(edit self) -> List<Guess> {
   taken
 }
 
+pub fn Cache.end_warm_up(edit self) {
+  for edit slot in @slots {
+    if slot.is_open { slot.is_from_warm_up = true }
+  }
+}
+
 inline fn Cache.take_guess(edit self, at: Size) -> Guess? {
   if not @slots[at].is_open { return none }
   site = try @slots[at].guessed_by
   line = try @slots[at].line
   @slots[at].is_open = false
-  Guess { line, site }
+  Guess { line, site, is_from_warm_up: @slots[at].is_from_warm_up }
 }

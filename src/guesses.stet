@@ -2,8 +2,11 @@
 import ./memory_map { Line }
 
 // `site` is the number of the load that made the guess. The program's loads and stores are its
-// sites, and are numbered from 0.
-pub data Guess { line: Line, site: Size }
+// sites, and are numbered from 0. A guess that was issued in the warm-up still gets an outcome, but
+// that's left out of the counts.
+pub data Guess { line: Line, site: Size, is_from_warm_up: Bool = false }
+
+pub spec fn Guess.counts_for(self, site: Int) -> Bool { @site == site and not @is_from_warm_up }
 
 pub type Outcome =
   | timely   // It had arrived when the program asked for its line.

@@ -14,7 +14,7 @@ pub type Ledger {
   pub trace: Trace,
 }
 
-// How many of a load's guesses have been issued and not yet given an outcome.
+// How many of a load's guesses have been issued since the warm-up, and not yet given an outcome.
 pub spec fn Ledger.open_guesses(self, site: Int) -> Int {
   tally = @tallies.get(site) else return 0
   outcomes = tally.outcomes
@@ -67,7 +67,12 @@ pub fn Ledger.settle_used(edit self, guess: Guess, outcome: Outcome, is_plain_hi
 // Settles a guess that's left when the run ends. That isn't its load's fault, so the reach stays.
 pub fn Ledger.write_off(edit self, guess: Guess) { @count(guess, :unused) }
 
+pub fn Ledger.end_warm_up(edit self) {
+  @tallies = List.filled(@tallies.size, Tally {})
+  for edit throttle in @throttles { throttle.end_warm_up() }
+}
+
 fn Ledger.count(edit self, guess: Guess, outcome: Outcome) {
-  @tallies[guess.site].outcomes.add(outcome)
+  if not guess.is_from_warm_up { @tallies[guess.site].outcomes.add(outcome) }
   @trace.note(:settled(outcome), guess.line, guess.site)
 }

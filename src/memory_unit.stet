@@ -107,7 +107,8 @@ spec fn MemoryUnit.has_never_guessed(self, site: Size) -> Bool {
     and @cache.has_no_guess_by(site)
 }
 
-// Each guess that a load has issued has one outcome, or else is still on the bus or in the cache.
+// Each guess that a load has issued since the warm-up has one outcome, or else is still on the bus
+// or in the cache.
 spec fn MemoryUnit.is_balanced(self) -> Bool {
   every site: Int {
     @ledger.open_guesses(site) == @bus.open_guesses(site) + @cache.open_guesses(site)
@@ -207,6 +208,32 @@ pub fn MemoryUnit.access(edit self, site: Size, address: RamAddress, now: Int) -
   stall
 }
 
+// Leaves all that comes before cycle `now` out of the counts, along with the outcomes of the
+// guesses that were issued by then.
+pub fn MemoryUnit.end_warm_up(edit self, now: Int) {
+  proved require @is_ready(now)
+
+  claim @is_ready(now)
+
+  // The bus has only run as far as the last access. Unlike `catch_up`, this leaves a line that
+  // arrives in cycle `now`, since that cycle is counted.
+  loop {
+    invariant @is_ready(now)
+
+    match @bus.next_event() {
+      :start(cycle) if cycle < now => @start_next()
+      :arrival(cycle) if cycle < now => _ = @land_next()
+      else => break
+    }
+  }
+
+  @bus.end_warm_up()
+  @cache.end_warm_up()
+  @ledger.end_warm_up()
+  for edit site in @sites { site.costs = Costs {} }
+  if @blame is not none { @blame = Blame(@sites.size) }
+}
+
 // Ends the run at cycle `now`. Nothing will ask for the guesses that are left.
 pub fn MemoryUnit.finish(edit self, now: Int) {
   proved require @is_ready(now)
@@ -223,14 +250,13 @@ pub fn MemoryUnit.finish(edit self, now: Int) {
   }
 
   while not @bus.on_its_way.is_empty() {
-    transfer = @bus.take_arrival()
-    if transfer.guessed_by is some(site) { @ledger.write_off(Guess { line: transfer.line, site }) }
+    if @bus.take_arrival().guess() is some(guess) { @ledger.write_off(guess) }
   }
 
   unused = @cache.take_all_guesses()
   for at, guess in unused {
     invariant every site: Int {
-      @ledger.open_guesses(site) == unused[at..].count(left => left.site == site)
+      @ledger.open_guesses(site) == unused[at..].count(left => left.counts_for(site))
     }
 
     @ledger.write_off(guess)
@@ -375,7 +401,7 @@ fn MemoryUnit.land_next(edit self) -> Transfer {
   transfer = @bus.take_arrival()
   @ledger.trace.move_to(transfer.arrives_at)
   @ledger.trace.note(:arrived, transfer.line, transfer.guessed_by)
-  if @cache.fill(transfer.line, transfer.guessed_by) is some(evicted) {
+  if @cache.fill(transfer.line, transfer.guessed_by, transfer.is_from_warm_up) is some(evicted) {
     @ledger.settle(evicted, :unused)
   }
 

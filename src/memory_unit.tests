@@ -148,6 +148,56 @@ test "a load that goes round an array that fills the cache backs off, though mos
   expect harm < fixed.sites[streaming].costs.lost_to_crowding / 2
 }
 
+// Lines 0 to 2 are read by cycle 302. Line 3's guess is issued in cycle 262, and arrives in 362.
+// Line 4's is issued in 322, and line 5's waits until 382.
+fn after_three_lines() -> MemoryUnit {
+  hardware = Hardware { ..roomy, interval: 60, max_reach: 3, is_reach_fixed: true }
+  var unit = MemoryUnit(hardware, [true, false], Trace(0), keeps_blame: true)
+  for line in 0..3 {
+    expect unit.access(streaming, line * 64, now: line * 101) == 100
+  }
+
+  unit
+}
+
+test "a guess that's issued in the warm-up is left out with its outcome, but what it saves isn't" {
+  (first_counted, issued) = each((303, 2), (322, 2), (323, 1), (382, 1), (383, 0), (500, 0))
+  var unit = after_three_lines()
+  unit.end_warm_up(first_counted)
+  for line in 3..6 { expect unit.access(other, line * 64, now: 500 + line) == 0 }
+  unit.finish(600)
+  expect unit.ledger.tallies[streaming] == Tally { issued, outcomes: Outcomes { timely: issued } }
+  expect unit.sites[streaming].costs == Costs {}
+  expect unit.sites[other].costs == Costs { plain_misses: 3, saved: 300 }
+  expect unit.blame?.by_access[other].get(streaming) == Charge { saved: 300 }
+}
+
+test "a guess that's queued in the warm-up and dropped afterwards is counted" {
+  var unit = after_three_lines()
+  unit.end_warm_up(323)
+  unit.finish(324)
+  expect unit.ledger.tallies[streaming] == Tally { dropped: 1 }
+}
+
+test "a back-off is counted unless its cycle is in the warm-up, though no access is made then" {
+  // The cache has one line. The first burst makes one wrong guess, as it runs into the bottom of
+  // RAM, and the others make two. So the 16th is evicted by the 17th, 20 cycles after the last
+  // load.
+  (wait, back_offs) = each((19, 1), (20, 1), (21, 0))
+  var unit = MemoryUnit(Hardware { ..roomy, ways: 1, max_reach: 2 }, [true], Trace(0)), now = 0
+  for burst in 0..9 {
+    for line in reverse 1..4 {
+      now += 200
+      now += unit.access(streaming, (100 * burst * burst + line) * 64, now)
+    }
+  }
+
+  unit.end_warm_up(now + wait)
+  unit.finish(now + 100)
+  expect unit.ledger.throttles[streaming].reach == 1
+  expect unit.ledger.throttles[streaming].back_offs == back_offs
+}
+
 // One pass over an array of `size` bytes, in which each load reads a part in its own stride.
 fn pass_over(edit rng: random.Rng, size: Int, loads: Int) -> List<(Int, Int)> {
   var accesses = List<(Int, Int)>()
@@ -236,27 +286,34 @@ fn expect_same_charges(unit: MemoryUnit, debits: [model.Debit]) {
   }
 }
 
-fn compare_with_model(seed: Int, accesses: Size) {
+// A warm-up ends somewhere in the gap after the access with that number.
+fn compare_with_model(seed: Int, accesses: Size, warm_up_after: Size? = none) {
   var rng = random.new(seed)
   machine = workloads.hardware(edit rng)
   touches = workloads.touches(edit rng, accesses)
   hardware = workloads.with_own_limits(edit rng, machine)
   var unit = MemoryUnit(hardware, workloads.are_loads, Trace(1_000_000), keeps_blame: true)
   var plain = model_of(hardware)
-  var now = 0
-  for touch in touches {
+  var now = 0, first_counted = 0
+  for at, touch in touches {
     stall = unit.access(touch.site, touch.address, now)
     expect stall == plain.access(touch.site, workloads.are_loads[touch.site], touch.address)
+    if warm_up_after == at {
+      first_counted = now + stall + 1 + rng.below(touch.gap)
+      unit.end_warm_up(first_counted)
+    }
+
     now += stall + touch.gap
     for _ in 0..touch.gap { plain.tick() }
   }
 
   unit.finish(now)
   plain.finish()
+  plain.forget_before(first_counted)
   for site, load in plain.loads {
-    expect unit.ledger.tallies[site] == tally_of(load.history)
+    expect unit.ledger.tallies[site] == tally_of(load.history.map(fate => fate.name))
     expect unit.ledger.throttles[site].reach == load.reach
-    expect unit.ledger.throttles[site].back_offs == load.back_offs
+    expect unit.ledger.throttles[site].back_offs == load.back_offs.size
     expect unit.sites[site].predictor.pattern().map(difference => Int(difference)) == load.pattern()
   }
 
@@ -270,6 +327,11 @@ test "every stall, outcome, reach, charge and event matches a model that ticks t
 ) {
   set_time_limit(120s)
   compare_with_model(seed, accesses: 300)
+}
+
+test "a warm-up only takes its own part out of the model's counts" (seed: Int, last: u8) {
+  set_time_limit(120s)
+  compare_with_model(seed, accesses: 300, warm_up_after: last)
 }
 
 test "the model agrees on runs that are long enough for paused loads to start again" {

@@ -18,7 +18,10 @@ pub data Settings {
 data Entry { line: Int, owner: Int? = none, guesser: Int? = none, due: Int = 0, way: Int = 0 }
 
 // Cycles that one access was saved or cost by a load. `column` is "saved", "crowding" or "bus".
-pub data Debit { load: Int, access: Int, column: Text, cycles: Int }
+pub data Debit { load: Int, access: Int, column: Text, cycles: Int, at: Int }
+
+// "issued", "dropped" or an outcome. `at` is the cycle in which the guess was issued or dropped.
+pub data Fate { name: Text, at: Int }
 
 // A line of the trace, in the words that the user reads.
 pub data Note { cycle: Int, line: Int, site: Int?, text: Text }
@@ -33,8 +36,8 @@ pub data Load {
   skip: Int = 0,
   pause: Int = 0,
   pauses_in_a_row: Int = 0,
-  back_offs: Int = 0,
-  history: List<Text> = [],  // "issued", "dropped", or an outcome, for each time that it happened.
+  back_offs: List<Int> = [],  // The cycle of each.
+  history: List<Fate> = [],
 }
 
 pub type Model {
@@ -73,7 +76,8 @@ fn Model.note(edit self, line: Int, site: Int?, text: Str) {
 // Adds to the history of the entry's owner, if it has one, and to the trace.
 fn Model.record(edit self, entry: Entry, name: Str) {
   owner = entry.owner else return
-  @loads[owner].history.push(name)
+  at = if name is "issued" | "dropped" { @now } else { entry.due - @settings.latency }
+  @loads[owner].history.push(Fate { name, at })
   @note(entry.line, owner, "guess is {name}")
 }
 
@@ -152,7 +156,7 @@ pub fn Model.access(edit self, site: Int, is_load: Bool, address: Int) -> Int {
 fn Model.debit(edit self, culprit: Int?, access: Int, column: Str, cycles: Int) {
   if cycles <= 0 { return }
   load = culprit else panic("the rules name no load for these cycles")
-  @debits.push(Debit { load, access, column, cycles })
+  @debits.push(Debit { load, access, column, cycles, at: @now })
 }
 
 // The cycles that were saved, lost to crowding and lost to the bus.
@@ -262,7 +266,7 @@ fn Model.adapt(edit self, owner: Int, outcome: Str) {
   useful = late + recent.count(name => name == "timely")
   if harmful >= 4 or useful < 8 {
     load.reach /= 2
-    load.back_offs += 1
+    load.back_offs.push(@now)
     if load.reach == 0 {
       load.pause = 256 << min(load.pauses_in_a_row, 6)
       load.pauses_in_a_row += 1
@@ -275,6 +279,15 @@ fn Model.adapt(edit self, owner: Int, outcome: Str) {
   if useful >= 12 and late > harmful and load.reach < load.limit {
     load.reach = min(load.reach * 2, load.limit)
     load.skip = load.reach
+  }
+}
+
+// The model runs with no idea of a warm-up, which is only struck from its records afterwards.
+pub fn Model.forget_before(edit self, cycle: Int) {
+  @debits.retain(debit => debit.at >= cycle)
+  for edit load in @loads {
+    load.history.retain(fate => fate.at >= cycle)
+    load.back_offs.retain(at => at >= cycle)
   }
 }
 

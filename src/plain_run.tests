@@ -80,10 +80,10 @@ fn routine_row(name: Str, stalls: [Stall]) -> List<Text> {
 
 fn guess_row(place: Str, load: model.Load) -> List<Text> {
   columns = words("issued|timely|late|unused|harmful|dropped")
-  counts = columns.map(column => load.history.count(name => name == column))
+  counts = columns.map(column => load.history.count(fate => fate.name == column))
   steps = load.pattern().map(step => if step > 0 { "+{step}" } else { "{step}" })
   pattern = if steps.is_empty() { "none" } else { steps.join(" ") }
-  words(place) + cells(counts) + cells([load.reach, load.back_offs]) + words(pattern)
+  words(place) + cells(counts) + cells([load.reach, load.back_offs.size]) + words(pattern)
 }
 
 fn access_row(place: Str, operation: Operation, stalls: [Stall]) -> List<Text> {

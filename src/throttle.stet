@@ -111,6 +111,8 @@ pub fn Throttle.record(edit self, outcome: Outcome) -> Reach? {
   if @reach == before { none } else { @reach }
 }
 
+pub fn Throttle.end_warm_up(edit self) { @back_offs = 0 }
+
 // The next few guesses had too little head start to show whether the new reach is enough. If their
 // outcomes counted, the reach would double once too often.
 fn Throttle.reach_further(edit self) {

@@ -5,16 +5,22 @@ import ./memory_unit { Hardware, MemoryUnit }
 import ./processor { Processor }
 import ./trace { Trace }
 
+// The start of a run, which is left out of the counts. `runs` has an item for each instruction.
+pub data WarmUp { instructions: Int, stalled: Int, runs: List<Int> }
+
+pub fn WarmUp.cycles(self) -> Int { @instructions + @stalled }
+
 pub type Emulator {
   pub readonly processor: Processor,
   pub readonly memory: MemoryUnit,
   pub readonly site_of: List<Size?>,  // For each instruction, its site if it's a load or a store.
+  pub readonly warm_up: WarmUp? = none,
   stalled: Int = 0,
 }
   claim @memory.is_ready(@processor.steps + @stalled)
 
-  // Every cycle that's stalled is charged to a load or a store.
-  claim @stalled == @memory.sites.sum(site => site.costs.stalled)
+  // Every cycle that's stalled is charged to the warm-up, or else to a load or a store.
+  claim @stalled == (@warm_up?.stalled else 0) + @memory.sites.sum(site => site.costs.stalled)
 
 pub fn Emulator.new(
   code: [Instruction],
@@ -38,6 +44,11 @@ pub fn Emulator.new(
 
 pub fn Emulator.cycles(self) -> Int { @processor.steps + @stalled }
 
+// How many times the instruction has finished since the warm-up.
+pub fn Emulator.runs_of(self, instruction: Int) -> Int {
+  @processor.runs[instruction] - (@warm_up?.runs[instruction] else 0)
+}
+
 pub fn Emulator.add_input(edit self, bytes: [u8]) { @processor.add_input(bytes) }
 
 // Runs at most `max_steps` more instructions, and returns what they wrote to the output devices.
@@ -57,6 +68,12 @@ pub fn Emulator.run(edit self, max_steps: Int) -> List<u8> {
   }
 
   activity.output
+}
+
+// Makes all that has happened so far the warm-up.
+pub fn Emulator.end_warm_up(edit self) {
+  @memory.end_warm_up(@cycles())
+  @warm_up = WarmUp { instructions: @processor.steps, stalled: @stalled, runs: @processor.runs }
 }
 
 pub fn Emulator.finish(edit self) {

@@ -24,10 +24,12 @@ type Command =
   | list(program: cli.File)               // print a program's instructions
 
 type Positive = Int where it >= 1
+type Count = Int where it >= 0
 
 data Run {
   input: cli.FileOrDash?,        // what the program's input device reads
   max_steps: Positive?,          // stop after N instructions
+  warm_up: Count = 0,            // leave the first N instructions out of the report's tables
   blame: Bool,                   // show whose guesses saved or cost the cycles
   trace: Size = 0,               // list the memory unit's first N events
   trace_from: Size = 0,          // start that list at cycle N
@@ -142,6 +144,17 @@ fn supply_input(edit emulator: Emulator, edit input: io.Reader?, steps: Int) {
 // takes no more memory.
 const steps_per_slice = 16_384
 
+// A slice is split where the warm-up ends, and not cut short there, so that a warm-up doesn't
+// change when input is read.
+fn run_slice(edit emulator: Emulator, steps: Int, warm_up: Count) -> List<u8> {
+  left = warm_up - emulator.processor.steps
+  if not 0 < left <= steps { return emulator.run(steps) }
+
+  output = emulator.run(left)
+  emulator.end_warm_up()
+  output + emulator.run(steps - left)
+}
+
 fn run(file: cli.File, options: Run) {
   // The run that's reported took no more steps than --max-steps, and was only stopped on the last.
   claim before report.report(_, reported) {
@@ -175,12 +188,15 @@ fn run(file: cli.File, options: Run) {
 
     steps = min(steps_per_slice, max_steps - emulator.processor.steps)
     supply_input(edit emulator, edit input, steps)
-    output = emulator.run(steps)
+    output = run_slice(edit emulator, steps, options.warm_up)
     last_byte = output.last() else continue
     print(output)
   }
 
   emulator.finish()
+
+  // If the run ended within the warm-up, then so did the guesses that were left.
+  if options.warm_up > 0 and emulator.processor.steps <= options.warm_up { emulator.end_warm_up() }
   print(gap_after(last_byte) + report.report(loaded, emulator))
   check_halted(loaded, emulator.processor)
 }

@@ -1,7 +1,7 @@
 // Formats a finished run for the engineer. README.md explains the columns.
 import unicode
 import ./blame { Blame, Charge }
-import ./emulator { Emulator }
+import ./emulator { Emulator, WarmUp }
 import ./memory_map { line_size }
 import ./program { Program }
 
@@ -11,9 +11,15 @@ pub fn report(program: Program, run: Emulator) -> Text {
     guess_table(program, run),
     cost_table(program, run),
   ]
+  if run.warm_up is some(warm_up) { sections.insert(0, warm_up_line(warm_up)) }
   if run.memory.blame is some(blame) { sections.push(blame_table(program, blame)) }
   if not run.memory.ledger.trace.events.is_empty() { sections.push(trace_table(program, run)) }
   sections.join("\n")
+}
+
+fn warm_up_line(warm_up: WarmUp) -> Text {
+  instructions = warm_up.instructions.with_commas()
+  "Warm-up: {instructions} instructions, {warm_up.cycles().with_commas()} cycles\n"
 }
 
 // The cycles that some instructions took. A routine's don't include those of routines that it
@@ -29,7 +35,7 @@ data Timing {
 fn timing(run: Emulator, first: Int, count: Int) -> Timing {
   var total = Timing {}
   for instruction in first..first + count {
-    total.instructions += run.processor.runs[instruction]
+    total.instructions += run.runs_of(instruction)
     site = run.site_of[instruction] else continue
     costs = run.memory.sites[site].costs
     total.stalled += costs.stalled
@@ -112,7 +118,7 @@ fn cost_table(program: Program, run: Emulator) -> Text {
     site = run.site_of[instruction] else continue
     costs = run.memory.sites[site].costs
     counts = [
-      run.processor.runs[instruction],
+      run.runs_of(instruction),
       costs.misses,
       costs.plain_misses,
       costs.saved,

@@ -1063,8 +1063,11 @@ fn random_options(
   for (name, limit) in reach_for { command.add(" --reach-for {name}={limit}") }
   blame = rng.below(3) > 0
   if blame { command.add(" --blame") }
-  plain_run.Options { settings, max_steps, trace, trace_from, reach_for, blame }
+  plain_run.Options { settings, max_steps, trace, trace_from, reach_for, blame, warm_up: 0 }
 }
+
+// Most of these end partway through a random program, and some outlast it.
+fn random_warm_up(edit rng: random.Rng) -> Int { 1 + rng.below(pick(edit rng, [5, 500, 2500])) }
 
 // Columns are at least two spaces apart.
 fn cells_of(line: Str) -> List<Text> {
@@ -1072,19 +1075,26 @@ fn cells_of(line: Str) -> List<Text> {
 }
 
 // Runs a random program with random options, and returns the cells of its report.
-fn compare_with_plain_run(seed: Int) -> List<List<Text>> {
+fn compare_with_plain_run(seed: Int, has_warm_up: Bool = false) -> List<List<Text>> {
   var rng = random.new(seed), command = "run a.asm --input -"
   routines = workloads.routines(edit rng)
-  expected = plain_run.expected(routines, "!", random_options(edit rng, edit command, routines))
+  var options = random_options(edit rng, edit command, routines)
+  if has_warm_up {
+    options.warm_up = random_warm_up(edit rng)
+    command.add(" --warm-up {options.warm_up}")
+  }
+
+  expected = plain_run.expected(routines, "!", options)
   write_file("a.asm", plain_processor.source_of(routines))
   ended = run_command(command, input: "!")
 
   expect ended.exit_code == Int(expected.complaint is not none)
   expect ended.stderr == (expected.complaint.map(text => "fetchahead: {text}\n") else "")
 
-  (output, report) = ended.stdout.cut_text("Cycles in each routine")
+  beginning = if has_warm_up { "Warm-up: " } else { "Cycles in each routine" }
+  (output, report) = ended.stdout.cut_text(beginning)
   expect output.bytes.trim_end() == expected.output.trim_end()
-  rows = "Cycles in each routine{report else ""}".lines().map(cells_of)
+  rows = "{beginning}{report else ""}".lines().map(cells_of)
   for at, row in expected.report { expect rows.get(at) == row }
   expect rows.size == expected.report.size
   rows
@@ -1096,12 +1106,18 @@ test "all that a run prints matches a plain model, whatever the options" (seed: 
   with_tool(() => _ = compare_with_plain_run(seed))
 }
 
+test "all that a run with a warm-up prints matches the plain model too" (seed: Int) with scenarios {
+  set_time_limit(120s)
+  with_tool(() => _ = compare_with_plain_run(seed, has_warm_up: true))
+}
+
 // A column that was always 0 in those runs could be wrong unnoticed.
 test "the compared runs have something in every column, and every kind of event" with scenarios {
   set_time_limit(120s)
+  has_warm_up = each(false, true)
   with_tool(() => {
     var rows = List<List<Text>>()
-    for seed in 0..30 { rows += compare_with_plain_run(seed) }
+    for seed in 0..30 { rows += compare_with_plain_run(seed, has_warm_up) }
 
     routines = rows.filter(row => row.size == 8 and row[0].starts_with("walk") and row[7].has('%'))
     loads = rows.filter(row => row.size == 10 and row[0].starts_with("walk"))
@@ -1141,6 +1157,15 @@ fn body_of(table_text: Str) -> List<List<Text>> { table_text.lines()[2..].map(ce
 
 fn number_in(cell: Str) -> Int { cell.replace(",", "").to_int() else panic("it's a number") }
 
+fn expect_all_charged(charges: [List<Text>], accesses: [List<Text>]) {
+  for access in accesses {
+    named = charges.filter(row => row[1] == access[0])
+    for column in 0..3 {
+      expect named.sum(row => number_in(row[2 + column])) == number_in(access[5 + column])
+    }
+  }
+}
+
 // This reads only what's printed, and so doesn't depend on the rules for whom to charge.
 test "--blame only adds its table, which charges each cycle once and only to a load that guessed" (
   seed: Int,
@@ -1160,14 +1185,99 @@ test "--blame only adds its table, which charges each cycle once and only to a l
     charges = body_of(parts.remove(at))
     expect parts.join("\n\n").trim_end() == without.stdout.trim_end()
 
-    for access in body_of(parts[at - 1]) {
-      named = charges.filter(row => row[1] == access[0])
-      for column in 0..3 {
-        expect named.sum(row => number_in(row[2 + column])) == number_in(access[5 + column])
-      }
-    }
+    expect_all_charged(charges, body_of(parts[at - 1]))
 
     guessers = body_of(parts[at - 2]).filter(load => load[1] != "0").map(load => load[0])
     expect charges.all(row => guessers.has(row[0]))
+  })
+}
+
+// The rows of the table whose title begins with these words, if it was printed.
+fn table_in(ended: CommandResult, title: Str) -> List<List<Text>> {
+  rest = ended.stdout.cut_text(title).1 else return []
+  body_of(rest.cut_text("\n\n").0)
+}
+
+// Runs a command with a warm-up and without. This reads only what's printed, and so doesn't depend
+// on the rules for what belongs to the warm-up.
+fn compare_with_whole_run(command: Str, warm_up: Int) {
+  whole = run_command(command)
+  warmed = run_command("{command} --warm-up {warm_up}")
+  (output, some(report)) = warmed.stdout.cut_text("Warm-up: ") else panic("there's no such line")
+  expect output == whole.stdout.cut_text("Cycles in each routine").0
+  expect warmed.exit_code == whole.exit_code and warmed.stderr == whole.stderr
+  expect table_in(warmed, "Events") == table_in(whole, "Events")
+
+  line = report.cut('\n').0.words().list()
+  steps = number_in(total_row(whole)[1])
+  expect number_in(line[0]) == min(warm_up, steps)
+  expect number_in(line[0]) + number_in(total_row(warmed)[1]) == steps
+  expect number_in(line[2]) + number_in(total_row(warmed)[6]) == number_in(total_row(whole)[6])
+
+  loads = table_in(warmed, "Guesses made")
+  expect loads.map(row => [row[0], row[7], row[9]])
+    == table_in(whole, "Guesses made").map(row => [row[0], row[7], row[9]])
+  for load in loads {
+    expect number_in(load[1]) == load[2..6].sum(cell => number_in(cell))
+  }
+
+  accesses = table_in(warmed, "Misses,")
+  charges = table_in(warmed, "Whose")
+  if command.contains("--blame") { expect_all_charged(charges, accesses) }
+  if warm_up < steps { return }
+
+  expect table_in(warmed, "Cycles in").all(row => row[1..7].all(cell => cell == "0"))
+  expect loads.all(row => row[1..7].all(cell => cell == "0") and row[8] == "0")
+  expect accesses.all(row => row[2..].all(cell => cell == "0")) and charges.is_empty()
+}
+
+test "a warm-up changes only what's reported, and adds up with the rest to the whole run" (
+  seed: Int,
+) with scenarios {
+  set_time_limit(120s)
+  var rng = random.new(seed), command = "run a.asm"
+  routines = workloads.routines(edit rng)
+  _ = random_options(edit rng, edit command, routines)
+  warm_up = random_warm_up(edit rng)
+  with_tool(() => {
+    write_file("a.asm", plain_processor.source_of(routines))
+    compare_with_whole_run(command, warm_up)
+  })
+}
+
+test "a warm-up may end at any instruction, of a run that halts, faults or is stopped"
+    with scenarios {
+  set_time_limit(120s)
+
+  // Each of these ends with guesses that are waiting, on their way or unused.
+  (source, options, steps) = each(
+    (crowding_source, "--sets 1 --ways 2 --interval 60 --queue 2 --reach 3 --fixed", 29),
+    (bus_victim_source, "--interval 100 --reach 8 --fixed", 12),
+    (eight_lines_source, "--interval 100 --reach 8 --fixed --max-steps 14", 14),
+    ("", "--fixed", 0),
+  )
+  with_tool(() => {
+    write_file("a.asm", source)
+    for warm_up in 1..=steps + 1 {
+      compare_with_whole_run("run a.asm {options} --blame --trace 100", warm_up)
+    }
+  })
+}
+
+test "a warm-up may end around the end of a slice, or be as long as a number can" with scenarios {
+  set_time_limit(120s)
+  warm_up = each(16_383, 16_384, 16_385, 32_768, 39_999, 40_000, Int.max_value())
+  with_tool(() => {
+    write_file("a.asm", "f: load r2, [r1]\nadd r1, r1, 64\nstore r1, [print]\njump f")
+    compare_with_whole_run("run a.asm --max-steps 40000 --blame", warm_up)
+  })
+}
+
+test "a warm-up doesn't make a run wait for more input" with scenarios {
+  with_tool(() => {
+    write_file("a.asm", "f: load r1, [input]\nload r1, [input]\nhalt")
+    process = start_command("run a.asm --input - --warm-up 1")
+    process.type_text("y".repeat(16_384))
+    expect process.wait_for_exit(1m) == 0
   })
 }

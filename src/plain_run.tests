@@ -10,16 +10,25 @@ pub data Options {
   trace_from: Int,
   reach_for: List<(Text, Int)>,
   blame: Bool,
+  warm_up: Int,
 }
 
 // `report` has the cells of each line, without the empty ones.
 pub data Expected { output: List<u8>, report: List<List<Text>>, complaint: Text? }
 
 // The model's sites are the instructions' own numbers. `stalls` has each instruction's stall for
-// each time that it finished.
-data Run { processor: PlainProcessor, memory: Model, stalls: List<List<Int>>, fault: Text? = none }
+// each time that it finished after the warm-up, and `warm_up` has the stalls before that.
+data Run {
+  processor: PlainProcessor,
+  memory: Model,
+  stalls: List<List<Int>>,
+  warm_up: List<Int> = [],
+  fault: Text? = none,
+}
 
-fn simulate_run(code: [Operation], input: [u8], settings: Settings, max_steps: Int?) -> Run {
+fn Run.warm_up_cycles(self) -> Int { @warm_up.sum(stall => 1 + stall) }
+
+fn simulate_run(code: [Operation], input: [u8], settings: Settings, options: Options) -> Run {
   var run = Run {
     processor: PlainProcessor { code, input },
     memory: Model(settings, code.size),
@@ -27,7 +36,7 @@ fn simulate_run(code: [Operation], input: [u8], settings: Settings, max_steps: I
   }
 
   var steps = 0
-  while not run.processor.is_halted and max_steps != steps {
+  while not run.processor.is_halted and options.max_steps != steps {
     at = run.processor.counter
     used = run.processor.step() catch fault {
       run.fault = fault.message
@@ -40,12 +49,14 @@ fn simulate_run(code: [Operation], input: [u8], settings: Settings, max_steps: I
       0
     }
 
-    run.stalls[at].push(stall)
+    if steps < options.warm_up { run.warm_up.push(stall) } else { run.stalls[at].push(stall) }
     run.memory.tick()
     steps += 1
   }
 
   run.memory.finish()
+  has_rest = options.warm_up == 0 or steps > options.warm_up
+  run.memory.forget_before(if has_rest { run.warm_up_cycles() } else { Int.max_value() })
   run
 }
 
@@ -152,8 +163,8 @@ fn own_limits(routines: [Routine], reach_for: [(Text, Int)]) -> Map<Size, Int> {
 pub fn expected(routines: [Routine], input: [u8], options: Options) -> Expected {
   code = routines.flat_map(routine => routine.code)
   settings = Settings { ..options.settings, own_limits: own_limits(routines, options.reach_for) }
-  run = simulate_run(code, input, settings, options.max_steps)
-  off = simulate_run(code, input, Settings { ..options.settings, max_reach: 0 }, options.max_steps)
+  run = simulate_run(code, input, settings, options)
+  off = simulate_run(code, input, Settings { ..options.settings, max_reach: 0 }, options)
   stalls = List.filled_by(code.size, at => {
     List.filled_by(run.stalls[at].size, n => Stall {
       real: run.stalls[at][n],
@@ -161,7 +172,13 @@ pub fn expected(routines: [Routine], input: [u8], options: Options) -> Expected 
     })
   })
 
-  var report: List<List<Text>> = [words("Cycles in each routine")], places = List<Text>()
+  var report = List<List<Text>>(), places = List<Text>()
+  if options.warm_up > 0 {
+    counts = cells([run.warm_up.size, run.warm_up_cycles()])
+    report += [words("Warm-up: {counts[0]} instructions, {counts[1]} cycles"), []]
+  }
+
+  report.push(words("Cycles in each routine"))
   report.push(words("routine|instructions|no guesses|- saved|+ crowding|+ bus|= cycles|change"))
   for routine in routines {
     own = stalls[places.size..places.size + routine.code.size]

@@ -5,7 +5,7 @@ set -eu
 # In every row of the guesses' table, the four outcomes have to add up to the guesses issued.
 expect_balanced() {
   tr -d , < "$1" | awk -v loads="$2" '
-    /^load / { inside = 1; next }
+    /^load +issued / { inside = 1; next }
     /^$/ { inside = 0 }
     inside { rows += 1; if ($2 != $3 + $4 + $5 + $6) wrong = 1 }
     END { exit wrong || rows != loads }'
@@ -90,3 +90,34 @@ limits=$(awk 'BEGIN { for (n = 10; n <= 100000; n += 10) print "--reach-for main
 "$PROGRAM" run many_loads.bin --blame --interval 100 --reach-for main=262144 $limits > out
 expect_all_charged out
 sed -n '/^Whose/,$p' out | awk '$1 ~ /0$/ { exit 1 }'
+
+# A warm-up's instructions and cycles, added to those of the rest, have to be the whole run's.
+totals() {
+  tr -d , < "$1" | awk '
+    /^Warm-up: / { steps = $2; cycles = $4 }
+    /^\(all\) / { printf "%.0f %.0f\n", steps + $2, cycles + $7 }'
+}
+
+# Takes the number of loads, the warm-up, and then the rest of the command.
+expect_warm_up_adds_up() {
+  loads=$1 warm_up=$2
+  shift 2
+  "$PROGRAM" run "$@" > whole
+  "$PROGRAM" run "$@" --blame --warm-up "$warm_up" > out
+  grep -q '^Warm-up: ' out
+  [ "$(totals out)" = "$(totals whole)" ]
+  expect_balanced out "$loads"
+}
+
+for options in '--sets 131072 --ways 1' '--latency 1000000 --interval 1 --reach 256 --fixed'
+do
+  expect_warm_up_adds_up 1 20000000 all_of_ram.asm $options
+  expect_all_charged out
+done
+
+expect_warm_up_adds_up 100000 250000 many_loads.bin --interval 100
+expect_all_charged out
+
+# If the cache holds all of RAM, there's nothing left to guess, and so nothing to charge.
+expect_warm_up_adds_up 1 20000000 all_of_ram.asm --sets 262144 --ways 1
+tail -n 1 out | grep -q '^load  *access '

@@ -91,7 +91,14 @@ pub fn Cache.fill(
   evicted = @take_guess(oldest)
   @uses += 1
   is_open = guessed_by is not none
-  @slots[oldest] = Slot { line, used_at: @uses, guessed_by, is_open, is_from_warm_up }
+  @slots[oldest] = Slot {
+    line,
+    used_at: @uses,
+    guessed_by,
+    is_open,
+    is_from_warm_up: is_open and is_from_warm_up,
+  }
+
   evicted
 }
 

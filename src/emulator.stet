@@ -22,6 +22,9 @@ pub type Emulator {
   // Every cycle that's stalled is charged to the warm-up, or else to a load or a store.
   claim @stalled == (@warm_up?.stalled else 0) + @memory.sites.sum(site => site.costs.stalled)
 
+  // Likewise, every step is counted in the warm-up or after it.
+  claim if @warm_up is some(warm_up) { warm_up.instructions == warm_up.runs.sum() }
+
 pub fn Emulator.new(
   code: [Instruction],
   hardware: Hardware,
@@ -57,7 +60,7 @@ pub fn Emulator.run(edit self, max_steps: Int) -> List<u8> {
   claim identical(@processor, run_alone(old @processor, max_steps).0)
   claim result == run_alone(old @processor, max_steps).1
   claim old @processor.steps <= @processor.steps <= old @processor.steps + max(max_steps, 0)
-  claim @memory.hardware == old @memory.hardware
+  claim @memory.hardware == old @memory.hardware and @warm_up == old @warm_up
 
   activity = @processor.run(max_steps)
   for at, access in activity.accesses {
@@ -70,15 +73,27 @@ pub fn Emulator.run(edit self, max_steps: Int) -> List<u8> {
   activity.output
 }
 
+pub spec fn Emulator.is_all_warm_up(self) -> Bool {
+  @warm_up is some(warm_up)
+    and warm_up.instructions == @processor.steps
+    and warm_up.stalled == @stalled
+    and warm_up.runs == @processor.runs
+    and @memory.has_no_counts()
+}
+
 // Makes all that has happened so far the warm-up.
 pub fn Emulator.end_warm_up(edit self) {
+  claim identical(@processor, old @processor) and @stalled == old @stalled
+  claim @memory.hardware == old @memory.hardware
+  claim @is_all_warm_up()
+
   @memory.end_warm_up(@cycles())
   @warm_up = WarmUp { instructions: @processor.steps, stalled: @stalled, runs: @processor.runs }
 }
 
 pub fn Emulator.finish(edit self) {
   claim identical(@processor, old @processor)
-  claim @memory.hardware == old @memory.hardware
+  claim @memory.hardware == old @memory.hardware and @warm_up == old @warm_up
   claim every site: Int { @memory.ledger.open_guesses(site) == 0 }
 
   @memory.finish(@cycles())

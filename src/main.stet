@@ -147,6 +147,12 @@ const steps_per_slice = 16_384
 // A slice is split where the warm-up ends, and not cut short there, so that a warm-up doesn't
 // change when input is read.
 fn run_slice(edit emulator: Emulator, steps: Int, warm_up: Count) -> List<u8> {
+  spec start = old emulator.processor.steps
+  claim start <= emulator.processor.steps <= start + max(steps, 0)
+  claim emulator.memory.hardware == old emulator.memory.hardware
+  claim if warm_up <= start { emulator.warm_up == old emulator.warm_up }
+  claim if start < warm_up <= emulator.processor.steps { emulator.warm_up?.instructions == warm_up }
+
   left = warm_up - emulator.processor.steps
   if not 0 < left <= steps { return emulator.run(steps) }
 
@@ -175,6 +181,17 @@ fn run(file: cli.File, options: Run) {
     every site: Int { reported.memory.ledger.open_guesses(site) == 0 }
   }
 
+  // Its warm-up is the first --warm-up instructions, or all of it if it has no more than those.
+  claim before report.report(_, reported) {
+    if options.warm_up == 0 {
+      reported.warm_up is none
+    } else if reported.processor.steps <= options.warm_up {
+      reported.is_all_warm_up()
+    } else {
+      reported.warm_up?.instructions == options.warm_up
+    }
+  }
+
   loaded = read_program(file)
   hardware = options.hardware(loaded)
   trace = Trace(options.trace, options.trace_from)
@@ -185,6 +202,10 @@ fn run(file: cli.File, options: Run) {
   while emulator.processor.status is :running and emulator.processor.steps < max_steps {
     invariant 0 <= emulator.processor.steps <= max_steps
     invariant options.describe(emulator.memory.hardware)
+    invariant if options.warm_up == 0 { emulator.warm_up is none }
+    invariant if 0 < options.warm_up <= emulator.processor.steps {
+      emulator.warm_up?.instructions == options.warm_up
+    }
 
     steps = min(steps_per_slice, max_steps - emulator.processor.steps)
     supply_input(edit emulator, edit input, steps)

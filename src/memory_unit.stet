@@ -4,7 +4,7 @@ import ./blame { Blame, Charge }
 import ./bus { Bus, Cycles, Transfer }
 import ./cache { Cache, SetCount, WayCount }
 import ./guesses { Guess }
-import ./ledger { Ledger }
+import ./ledger { Ledger, Tally }
 import ./memory_map { Line, RamAddress, line_count, line_of }
 import ./predictor { Predictor }
 import ./throttle { Reach, Throttle }
@@ -128,6 +128,15 @@ spec fn MemoryUnit.is_not_looking_ahead(self) -> Bool {
   every site in @sites { site.predictor.is_idle() }
 }
 
+pub spec fn MemoryUnit.has_no_counts(self) -> Bool {
+  (every site in @sites { site.costs == Costs {} })
+    and (every tally in @ledger.tallies { tally == Tally {} })
+    and (every throttle in @ledger.throttles { throttle.back_offs == 0 })
+    and if @blame is some(blame) {
+      every charges in blame.by_access { charges.is_empty() }
+    }
+}
+
 // `are_loads` says of each site whether it's a load.
 pub fn MemoryUnit.new(
   hardware: Hardware,
@@ -213,7 +222,8 @@ pub fn MemoryUnit.access(edit self, site: Size, address: RamAddress, now: Int) -
 pub fn MemoryUnit.end_warm_up(edit self, now: Int) {
   proved require @is_ready(now)
 
-  claim @is_ready(now)
+  claim @is_ready(now) and @hardware == old @hardware
+  claim @has_no_counts() and @sites.sum(site => site.costs.stalled) == 0
 
   // The bus has only run as far as the last access. Unlike `catch_up`, this leaves a line that
   // arrives in cycle `now`, since that cycle is counted.
@@ -383,6 +393,8 @@ fn MemoryUnit.wait_for(edit self, line: Line) -> Int {
 }
 
 fn MemoryUnit.start_next(edit self) {
+  claim @bus == after_start(old @bus) and @cache == old @cache and @hardware == old @hardware
+
   @ledger.trace.move_to(@bus.free_at)
   transfer = @bus.start_next()
   if transfer.guessed_by is some(site) {
@@ -406,6 +418,12 @@ fn MemoryUnit.land_next(edit self) -> Transfer {
   }
 
   transfer
+}
+
+// For the claims above: the bus, after its next line has started.
+fn after_start(take bus: Bus) -> Bus {
+  _ = bus.start_next()
+  bus
 }
 
 // For the claims above: a cache with no guessing, after the program has used a line.

@@ -61,6 +61,7 @@ pub fn Processor.add_input(edit self, bytes: [u8]) {
 pub fn Processor.run(edit self, max_steps: Int) -> Activity {
   claim old @steps <= @steps <= old @steps + max(max_steps, 0)
   claim if @status is :running { @steps == old @steps + max(max_steps, 0) }
+  claim if old @status is not :running { @steps == old @steps }
   claim are_in_order(result.accesses, old @steps, @steps)
 
   var activity = Activity {}, remaining = max_steps

@@ -69,6 +69,8 @@ pub fn Processor.run(edit self, max_steps: Int) -> Activity {
     invariant min(max_steps, 0) <= remaining <= max_steps
     invariant old @steps <= @steps <= old @steps + max_steps - remaining
     invariant if @status is :running { @steps == old @steps + max_steps - remaining }
+
+    // A step adds at most one access, which has that step's number.
     invariant are_in_order(activity.accesses, old @steps, @steps)
 
     @step(edit activity) catch fault { @status = :faulted(fault) }

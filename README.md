@@ -65,6 +65,24 @@ Now `look_up` loses 0.5%, all of it to guesses that `sum_array` left behind.
 
 `--reach-for NAME=N` may be repeated, and needs no `--blame`. NAME is a load, or a routine for all of its loads, and a load's own name wins. N is from 0 to 262144, and takes the place of `--reach` for those loads, even if it's higher. So `--reach 0 --reach-for sum_array=16` lets only that routine guess. At 0 a load never guesses, but it still learns its pattern and can use other loads' guesses. A NAME that matches no load or is given twice is refused.
 
+## Leaving out a warm-up
+A run starts with an empty cache, which can hide how a hot loop behaves. examples/hot_loop.asm makes eight passes over a 16 KiB table, and reports a gain of 62.8%. All of that comes from the first pass, which takes 773 instructions. The other seven lose:
+
+    ./fetchahead run examples/hot_loop.asm --warm-up 773
+
+    Warm-up: 773 instructions, 3,533 cycles
+
+    Cycles in each routine
+    routine  instructions  no guesses  - saved  + crowding  + bus  = cycles  change
+    main            5,405       5,405        0       2,879      0     8,284  +53.3%
+    (all)           5,405       5,405        0       2,879      0     8,284  +53.3%
+
+With `--warm-up N`, the first N instructions run and print as usual, and the run goes on with whatever is cached and whatever the loads have learned. But the tables, `--blame`'s too, count only the rest of it. The first line gives the instructions and cycles that the warm-up really took, which add up with the `(all)` row to those of the whole run. If the run ends within the warm-up, every count in the tables is 0. N is 0 by default, which prints no such line.
+
+- *Reach* and *pattern* are still as they stood at the end.
+- `--max-steps`, `--trace` and `--trace-from` still count from the start. To list only the events after the warm-up, give its cycles to `--trace-from`.
+- A guess that was issued in the warm-up is left out, and so is its outcome, even if that comes later. What it saves or costs a later access is counted, so `--blame` may charge a load that shows no guess issued.
+
 ## Reading the report
 A load is named by its place in its routine, counting from 0. Each issued guess gets whichever of these outcomes happens first:
 
@@ -128,13 +146,14 @@ Proved, for any run in which the emulator itself doesn't crash:
 | Whatever the memory unit does, the registers, RAM, unread input, faults and output are those of the processor running alone. So no guess faults, touches a device or changes a result. | What the instructions do, reading the input and printing the output are only tested. |
 | The bus never starts a guess while a real request is waiting. No access stalls for as long as the latency plus the interval. | The exact stall is only tested. |
 | No line has two requests at once, whether they're waiting or on their way. | That a cached line isn't guessed is only tested. |
-| In the run that's reported, each load's four outcomes add up to the guesses that it issued. A guess stays with the load that it was queued for. | That it's queued for the right load, and which outcome it gets, are only tested. |
+| In the run that's reported, each load's four outcomes add up to the guesses that it issued after any warm-up. A guess stays with the load that it was queued for. | That it's queued for the right load, which outcome it gets, and that a warm-up's guess gets one are only tested. |
 | An outcome changes a reach only at a review, and then by the rule above. A reach never passes its limit, and a fixed one never changes. A load that isn't fixed stops guessing if it's given nothing but harmful outcomes. Unless its limit is 0, it has a reach of 1 again within 16,384 runs. | That the load's outcomes and runs are passed on to be counted, which outcomes are left out of a review, each pause's length, and that guesses keep within the reach are only tested. |
 | Each access adds a *no guesses* stall that depends only on the cache's shape, the latency and the lines that the program has used. With `--reach 0` and no `--reach-for` above 0, it stalls for exactly that long. | The cache's choice of what to evict, the counts of misses, and the split into saved, crowding and bus are only tested. |
 | What `--blame` charges to loads for an access adds up to exactly that access's saved, crowding and bus. | That there's a load to charge is checked at every charge. Which load it is, the table's totals and order, and that `--blame` changes nothing else are only tested. |
 | A load whose limit is 0 issues no guess, and is charged nothing. | That it still learns and uses others' guesses is only tested. |
 | A load gets the limit that's given for its own name, or else for its routine's, or else `--reach`. Matching refuses a NAME that fits no load, and no other. | Reading `NAME=N`, refusing a repeat, and finding each load's name are only tested. |
-| The instructions' counts add up to the steps taken, and the loads' and stores' stalls to the cycles stalled. | Adding them up by routine is only tested. |
+| The instructions' counts add up to the steps taken, and the loads' and stores' stalls, with the warm-up's, to the cycles stalled. | Taking the warm-up's runs from each instruction's count, and adding up by routine, are only tested. |
+| The warm-up of the run that's reported has exactly `--warm-up` instructions. If the run has no more than that, it's all warm-up, and no miss, guess, back-off or charge is counted. Ending a warm-up leaves the processor and the cycles so far as they were. | That a warm-up changes no output, later stall, event, reach or pattern, and which side of its end a guess or a back-off falls on, are only tested. |
 | The run that's reported took at most `--max-steps` instructions, and exactly that many if it was stopped. Its caches, bus and loads were built with the values of `--sets`, `--ways`, `--latency`, `--interval`, `--queue` and `--fixed`, and with those limits. | Reading the command line, and the defaults, are only tested. |
 
 It's also proved that no file can crash the reader of byte programs.
@@ -144,8 +163,10 @@ Nothing is proved of the printed report, the trace, what's learned or the assemb
 - Random accesses run on a memory unit that ticks through every cycle, which gives each stall, outcome, reach, pattern, charge and event.
 - Random programs run through the whole command with random options. Every cell of the report and the trace has to match, and the *no guesses* columns have to match a second run with guessing off.
 
+Those last two are also run with a warm-up, which the plain versions only strike from their records afterwards. Random programs are run with a warm-up and without, and have to have the same output, exit code, events, reaches and patterns, and the same instructions and cycles in all.
+
 Backing off isn't proved to make guessing pay. It's tested, on random loops over data that fits in the cache, that a load which gains nothing soon pauses if it keeps wasting guesses.
 
-Two reports are also worked by hand, six come from the request for `--blame` and `--reach-for`, and the samples on this page are compared with the tool's output.
+Two reports are also worked by hand, six come from the request for `--blame` and `--reach-for` and seven from that for `--warm-up`, and the samples on this page are compared with the tool's output.
 
 Indexes and counters in the rest of the program are checked as it runs, and a failed check ends it with exit code 101.

@@ -943,6 +943,7 @@ test "a back-off in the warm-up isn't counted, but the reach stays halved" with 
 
 const readme: [u8] = embed "../README.md"
 const two_routines: [u8] = embed "../examples/two_routines.asm"
+const hot_loop: [u8] = embed "../examples/hot_loop.asm"
 
 test "the report that README.md shows is the one that's printed" with scenarios {
   set_time_limit(120s)
@@ -967,6 +968,18 @@ test "README.md's walk through --blame shows what's printed" with scenarios {
     expect readme.contains("two_routines.asm {options}\n\n{indented}\n")
     expect body_of(parts[1])[3].last() == "+{change}"
     expect readme.contains("`look_up` loses {change}")
+  })
+}
+
+test "README.md's hot loop gains in all, and loses after its first pass" with scenarios {
+  with_tool(() => {
+    write_file("a.asm", hot_loop)
+    expect total_row(run_command("run a.asm")).last() == "-62.8%"
+    expect readme.contains("a gain of 62.8%")
+
+    beginning = run_command("run a.asm --warm-up 773").stdout.cut_text("\nGuesses made").0
+    indented = beginning.lines().map(line => if line.is_empty() { "\n" } else { "    {line}\n" })
+    expect readme.contains("hot_loop.asm --warm-up 773\n\n{indented.join("")}\n")
   })
 }
 

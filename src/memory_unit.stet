@@ -370,7 +370,7 @@ fn MemoryUnit.catch_up(edit self, now: Int) {
 }
 
 // Runs the bus until the line arrives, and returns that cycle.
-fn MemoryUnit.wait_for(edit self, line: Line) -> Int {
+inline fn MemoryUnit.wait_for(edit self, line: Line) -> Int {
   proved require @bus.will_bring(line, @bus.arrival_of(line))
 
   claim result == (old @bus).arrival_of(line)
@@ -392,7 +392,7 @@ fn MemoryUnit.wait_for(edit self, line: Line) -> Int {
   }
 }
 
-fn MemoryUnit.start_next(edit self) {
+inline fn MemoryUnit.start_next(edit self) {
   claim @bus == after_start(old @bus) and @cache == old @cache and @hardware == old @hardware
 
   @ledger.trace.move_to(@bus.free_at)

@@ -139,26 +139,27 @@ Code is kept apart from the 16 MiB of RAM, which starts as zeros. Three uncached
 With the default hardware it runs about 75 to 500 million instructions a second. Ways and lines in flight are searched one by one, so thousands of either make it much slower: reading all of RAM takes seconds with 4,096 ways, and minutes with 262,144. `--blame` takes about 500 bytes for each row of its table.
 
 ## What's proved, and what's tested
-Proved, for any run in which the emulator itself doesn't crash:
+These rules are proved for any run in which the emulator itself doesn't crash. The proofs are about the counts that the emulator keeps. Adding them up by routine or by load, and printing them, are only tested.
 
-| What's proved | Where the proof stops |
+| Proved | Only tested |
 |-|-|
-| Whatever the memory unit does, the registers, RAM, unread input, faults and output are those of the processor running alone. So no guess faults, touches a device or changes a result. | What the instructions do, reading the input and printing the output are only tested. |
-| The bus never starts a guess while a real request is waiting. No access stalls for as long as the latency plus the interval. | The exact stall is only tested. |
-| No line has two requests at once, whether they're waiting or on their way. | That a cached line isn't guessed is only tested. |
-| In the run that's reported, each load's four outcomes add up to the guesses that it issued after any warm-up. A guess stays with the load that it was queued for. | That it's queued for the right load, which outcome it gets, and that a warm-up's guess gets one are only tested. |
-| An outcome changes a reach only at a review, and then by the rule above. A reach never passes its limit, and a fixed one never changes. A load that isn't fixed stops guessing if it's given nothing but harmful outcomes. Unless its limit is 0, it has a reach of 1 again within 16,384 runs. | That the load's outcomes and runs are passed on to be counted, which outcomes are left out of a review, each pause's length, and that guesses keep within the reach are only tested. |
-| Each access adds a *no guesses* stall that depends only on the cache's shape, the latency and the lines that the program has used. With `--reach 0` and no `--reach-for` above 0, it stalls for exactly that long. | The cache's choice of what to evict, the counts of misses, and the split into saved, crowding and bus are only tested. |
-| What `--blame` charges to loads for an access adds up to exactly that access's saved, crowding and bus. | That there's a load to charge is checked at every charge. Which load it is, the table's totals and order, and that `--blame` changes nothing else are only tested. |
-| A load whose limit is 0 issues no guess, and is charged nothing. | That it still learns and uses others' guesses is only tested. |
-| A load gets the limit that's given for its own name, or else for its routine's, or else `--reach`. Matching refuses a NAME that fits no load, and no other. | Reading `NAME=N`, refusing a repeat, and finding each load's name are only tested. |
-| The instructions' counts add up to the steps taken, and the loads' and stores' stalls, with the warm-up's, to the cycles stalled. | Taking the warm-up's runs from each instruction's count, and adding up by routine, are only tested. |
-| The warm-up of the run that's reported has exactly `--warm-up` instructions. If the run has no more than that, it's all warm-up, and no miss, guess, back-off or charge is counted. Ending a warm-up leaves the processor and the cycles so far as they were. | That a warm-up changes no output, later stall, event, reach or pattern, and which side of its end a guess or a back-off falls on, are only tested. |
-| The run that's reported took at most `--max-steps` instructions, and exactly that many if it was stopped. Its caches, bus and loads were built with the values of `--sets`, `--ways`, `--latency`, `--interval`, `--queue` and `--fixed`, and with those limits. | Reading the command line, and the defaults, are only tested. |
+| No guess faults, touches a device or changes a result. The registers, RAM, unread input, faults and output are those of the processor running alone. | What the instructions do, reading the input and printing the output. |
+| The bus never starts a guess while a real request is waiting. Every stall is shorter than the latency plus the interval. | The exact stall. |
+| No line has two requests at once, whether they're waiting or on their way. | That a cached line isn't guessed. |
+| When the run ends, each load's four outcomes add up to the guesses that it issued after any warm-up. A guess stays with the load that it was queued for. | That it's queued for the right load, which outcome it gets, and that a guess from the warm-up gets one. |
+| An outcome changes a reach only at a review, by the rule under "The memory unit". A reach never passes its limit, and never changes with `--fixed`. | That the load's outcomes reach its review, which of them are left out, and that its guesses keep within its reach. |
+| Without `--fixed`, a load whose reviews see only harmful guesses ends up paused. Unless its limit is 0, it tries again with a reach of 1 once it has run at most 16,384 more times. | That each run of the load is counted, and each pause's length. |
+| An access's *no guesses* stall depends only on the cache's shape, the latency and the lines that the program has used. With `--reach 0` and no `--reach-for` above 0, that's its real stall. | Which lines a cache holds, the counts of misses, and the split into saved, crowding and bus. |
+| What `--blame` charges for an access adds up to exactly that access's saved, crowding and bus. That there's a load to charge isn't proved, but is checked at every charge. | Which load is charged, and that `--blame` changes nothing else. |
+| A load whose limit is 0 issues no guess, and is charged nothing. | That it still learns, and uses other loads' guesses. |
+| `--reach-for` picks the N that's given for a load's own name, or else for its routine's. A NAME that fits no load is refused, and one that fits is matched. | That the load then has that N as its limit, or `--reach` if it has none. Also reading `NAME=N`, refusing a repeat, and finding each load's name. |
+| The instructions' counts add up to the steps taken. Every stalled cycle is counted once, for a load, a store or the warm-up. | Taking the warm-up's share out of each instruction's count. |
+| The warm-up has exactly `--warm-up` instructions. A run with no more than that is all warm-up, and counts no miss, guess, back-off or charge. Ending a warm-up doesn't change the processor or the cycles so far. | That a warm-up changes no output, cached line, later stall, event, reach or pattern. Also whether a guess or a back-off falls in the warm-up or after it. |
+| A run takes at most `--max-steps` instructions, and exactly that many if it's stopped. Its hardware is built with the values of `--sets`, `--ways`, `--latency`, `--interval`, `--queue` and `--fixed`. | Reading the command line, and the defaults. |
 
 It's also proved that no file can crash the reader of byte programs.
 
-Nothing is proved of the printed report, the trace, what's learned or the assembler. Besides examples, the tests use plain versions that call none of the emulator's code:
+Nothing is proved of the trace, the patterns that loads learn or the assembler. Besides examples, the tests use plain versions that call none of the emulator's code:
 - Random code runs on a plain processor, a step at a time.
 - Random accesses run on a memory unit that ticks through every cycle, which gives each stall, outcome, reach, pattern, charge and event.
 - Random programs run through the whole command with random options. Every cell of the report and the trace has to match, and the *no guesses* columns have to match a second run with guessing off.

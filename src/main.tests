@@ -941,6 +941,126 @@ test "a back-off in the warm-up isn't counted, but the reach stays halved" with 
   })
 }
 
+// Together, these loads can guess further ahead than the queue has room for.
+const four_arrays_source = """
+  main:
+    load r2, [r1]
+    load r2, [r1 + 0x100200]
+    load r2, [r1 + 0x200400]
+    load r2, [r1 + 0x300600]
+    add r1, r1, 64
+    and r1, r1, 0xfffff
+    jump main
+  """
+
+test "loads that overflow the queue back off, even for a drop in the warm-up" with scenarios {
+  with_tool(() => {
+    write_file("a.asm", four_arrays_source)
+    ended = run_command("run a.asm --max-steps 3500 --warm-up 1400 --blame")
+    expect ended.exit_code == 1 and ended.stdout == """
+      Warm-up: 1,400 instructions, 12,510 cycles
+
+      Cycles in each routine
+      routine  instructions  no guesses  - saved  + crowding  + bus  = cycles  change
+      main            2,100     122,100  105,884           0    294    16,510  -86.5%
+      (all)           2,100     122,100  105,884           0    294    16,510  -86.5%
+
+      Guesses made by each load
+      load    issued  timely  late  unused  harmful  dropped  reach  back-offs  pattern
+      main+0     278     153   119       6        0       16      8          7  +64
+      main+1     279     131   146       2        0       23      4          7  +64
+      main+2     301     281     6      14        0        9     16          0  +64
+      main+3     278     139   133       6        0       24      8          7  +64
+
+      Misses, and cycles saved or lost, at each load and store
+      access  instruction               runs  misses  no guesses   saved  crowding  bus
+      main+0  load r2, [r1]              300     133         300  27,420         0   12
+      main+1  load r2, [r1 + 0x100200]   300     169         300  24,612         0   59
+      main+2  load r2, [r1 + 0x200400]   300      13         300  29,246         0   32
+      main+3  load r2, [r1 + 0x300600]   300     155         300  24,606         0  191
+
+      Whose guesses saved or cost cycles
+      load    access   saved  crowding  bus      net
+      main+3  (all)   24,606         0   40  -24,566
+      main+3  main+2       0         0   20      +20
+      main+3  main+0       0         0   12      +12
+      main+3  main+3  24,606         0    8  -24,598
+      main+1  (all)   24,612         0   22  -24,590
+      main+1  main+2       0         0    9       +9
+      main+1  main+3       0         0    8       +8
+      main+1  main+1  24,612         0    5  -24,607
+      main+0  (all)   27,420         0    7  -27,413
+      main+0  main+3       0         0    7       +7
+      main+0  main+0  27,420         0    0  -27,420
+      main+2  (all)   29,246         0  225  -29,021
+      main+2  main+3       0         0  168     +168
+      main+2  main+1       0         0   54      +54
+      main+2  main+2  29,246         0    3  -29,243
+
+      """
+  })
+}
+
+test "loads that overflow the queue stop at a reach of 1, and never pause" with scenarios {
+  with_tool(() => {
+    write_file("a.asm", four_arrays_source)
+    ended = run_command("run a.asm --max-steps 700 --queue 1")
+    expect ended.exit_code == 1 and ended.stdout == """
+      Cycles in each routine
+      routine  instructions  no guesses  - saved  + crowding  + bus  = cycles  change
+      main              700      40,700   21,953           0    102    18,849  -53.7%
+      (all)             700      40,700   21,953           0    102    18,849  -53.7%
+
+      Guesses made by each load
+      load    issued  timely  late  unused  harmful  dropped  reach  back-offs  pattern
+      main+0      65      41    24       0        0       33      1          1  +64
+      main+1      65      40    24       1        0       33      1          1  +64
+      main+2      61      38    22       1        0       37      1          1  +64
+      main+3      63      37    25       1        0       35      1          1  +64
+
+      Misses, and cycles saved or lost, at each load and store
+      access  instruction               runs  misses  no guesses  saved  crowding  bus
+      main+0  load r2, [r1]              100      59         100  5,621         0   17
+      main+1  load r2, [r1 + 0x100200]   100      60         100  5,665         0   37
+      main+2  load r2, [r1 + 0x200400]   100      62         100  5,283         0   29
+      main+3  load r2, [r1 + 0x300600]   100      63         100  5,384         0   19
+
+      """
+  })
+}
+
+const one_array_source = """
+  main:
+    set r2, 12800
+  .next:
+    load r3, [r1]
+    add r1, r1, 64
+    blt r1, r2, .next
+    halt
+  """
+
+test "a drop just after a rise isn't held against a load" with scenarios {
+  with_tool(() => {
+    write_file("a.asm", one_array_source)
+    ended = run_command("run a.asm --queue 4 --interval 4")
+    expect ended.exit_code == 0 and ended.stdout == """
+      Cycles in each routine
+      routine  instructions  no guesses  - saved  + crowding  + bus  = cycles  change
+      main              602      20,602   16,121           0      9     4,490  -78.2%
+      (all)             602      20,602   16,121           0      9     4,490  -78.2%
+
+      Guesses made by each load
+      load    issued  timely  late  unused  harmful  dropped  reach  back-offs  pattern
+      main+1     191      68   107      16        0       22     16          2  +64
+
+      Misses, and cycles saved or lost, at each load and store
+      access  instruction    runs  misses  no guesses   saved  crowding  bus
+      main+1  load r3, [r1]   200     132         200  16,121         0    9
+
+      """
+  })
+}
+
 const readme: [u8] = embed "../README.md"
 const two_routines: [u8] = embed "../examples/two_routines.asm"
 const hot_loop: [u8] = embed "../examples/hot_loop.asm"

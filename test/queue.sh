@@ -1,0 +1,38 @@
+#!/bin/sh
+# Runs long loops that fill the queue through the built program, $PROGRAM, in an empty folder.
+set -eu
+
+# Four loads that overflow the default queue have to settle on a reach that fits it.
+cat > four_arrays.asm <<'SOURCE'
+main:
+  load r2, [r1]
+  load r2, [r1 + 0x100200]
+  load r2, [r1 + 0x200400]
+  load r2, [r1 + 0x300600]
+  add r1, r1, 64
+  and r1, r1, 0xfffff
+  jump main
+SOURCE
+code=0
+"$PROGRAM" run four_arrays.asm --max-steps 2000000 > out 2> err || code=$?
+[ "$code" = 1 ]
+diff - out <<'REPORT'
+Cycles in each routine
+routine  instructions   no guesses      - saved  + crowding    + bus    = cycles  change
+main        2,000,000  116,285,800  101,559,755           0  260,576  14,986,621  -87.1%
+(all)       2,000,000  116,285,800  101,559,755           0  260,576  14,986,621  -87.1%
+
+Guesses made by each load
+load     issued   timely    late  unused  harmful  dropped  reach  back-offs  pattern
+main+0  271,844  185,671  86,064     109        0   13,975      4      4,793  +64
+main+1  270,953  180,000  90,830     123        0   14,854      4      5,008  +64
+main+2  271,680  182,203  89,370     107        0   14,090      4      4,931  +64
+main+3  271,118  179,994  90,977     147        0   14,683      8      4,994  +64
+
+Misses, and cycles saved or lost, at each load and store
+access  instruction                  runs   misses  no guesses       saved  crowding     bus
+main+0  load r2, [r1]             285,715  100,083     285,715  25,604,001         0  49,011
+main+1  load r2, [r1 + 0x100200]  285,715  105,715     285,715  25,344,689         0  68,359
+main+2  load r2, [r1 + 0x200400]  285,714  103,488     285,714  25,379,982         0  68,479
+main+3  load r2, [r1 + 0x300600]  285,714  105,704     285,714  25,231,083         0  74,727
+REPORT

@@ -36,6 +36,12 @@ pub fn Ledger.drop(edit self, guess: Guess) {
   @trace.note(:guess_dropped, guess.line, guess.site)
 }
 
+// Drops a guess because the queue is full, which is the only drop that its load's review hears of.
+pub fn Ledger.overflow(edit self, guess: Guess) {
+  @drop(guess)
+  @throttles[guess.site].note_overflow()
+}
+
 pub fn Ledger.issue(edit self, guess: Guess) {
   @tallies[guess.site].issued += 1
   @trace.note(:guess_issued, guess.line, guess.site)

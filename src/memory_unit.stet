@@ -344,7 +344,7 @@ fn MemoryUnit.guess_ahead(edit self, site: Size, address: RamAddress, now: Int) 
     match @bus.offer(Guess { line, site }, now) {
       :queued => @ledger.trace.note(:guess_queued, line, site)
       :already_requested => {}
-      :queue_full => @ledger.drop(Guess { line, site })
+      :queue_full => @ledger.overflow(Guess { line, site })
     }
   })
 }

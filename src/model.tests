@@ -34,6 +34,7 @@ pub data Load {
   reach: Int,
   recent: List<Text> = [],
   skip: Int = 0,
+  overflows: List<Int> = [],  // For each since the last review, how many outcomes had come by then.
   pause: Int = 0,
   pauses_in_a_row: Int = 0,
   back_offs: List<Int> = [],  // The cycle of each.
@@ -189,6 +190,7 @@ fn Model.predict(edit self, site: Int, address: Int) {
       @note(line, site, "guess waits for the bus")
     } else {
       @record(Entry { line, owner: site }, "dropped")
+      @loads[site].overflows.push(@loads[site].recent.size)
     }
   }
 }
@@ -260,11 +262,12 @@ fn Model.adapt(edit self, owner: Int, outcome: Str) {
   if load.recent.size < load.skip + 16 { return }
 
   recent = copy load.recent[load.skip..]
-  (load.recent, load.skip) = ([], 0)
+  has_overflowed = load.overflows.any(outcomes => outcomes >= load.skip)
+  (load.recent, load.skip, load.overflows) = ([], 0, [])
   late = recent.count(name => name == "late")
   harmful = recent.count(name => name == "harmful")
   useful = late + recent.count(name => name == "timely")
-  if harmful >= 4 or useful < 8 {
+  if harmful >= 4 or useful < 8 or (has_overflowed and load.reach > 1) {
     load.reach /= 2
     load.back_offs.push(@now)
     if load.reach == 0 {
@@ -276,7 +279,7 @@ fn Model.adapt(edit self, owner: Int, outcome: Str) {
   }
 
   load.pauses_in_a_row = 0
-  if useful >= 12 and late > harmful and load.reach < load.limit {
+  if useful >= 12 and late > harmful and load.reach < load.limit and not has_overflowed {
     load.reach = min(load.reach * 2, load.limit)
     load.skip = load.reach
   }

@@ -25,6 +25,7 @@ pub type Throttle {
   pub readonly reach: Reach,
   pub readonly back_offs: Int = 0,
   recent: Outcomes = Outcomes {},  // Since the last review.
+  has_overflowed: Bool = false,    // Likewise.
   to_skip: Size = 0,
   pause_left: Size = 0,
   next_pause: Size = shortest_pause,
@@ -50,6 +51,7 @@ spec fn reviewed_reach(before: Throttle, last: Outcome) -> Int {
   late = before.recent.late + Int(last is :late)
   used = late + before.recent.timely + Int(last is :timely)
   if harmful >= 4 or used < 8 { return before.reach / 2 }
+  if before.has_overflowed { return max(before.reach / 2, 1) }
   if used >= 12 and late > harmful { min(2 * before.reach, before.max_reach) } else { before.reach }
 }
 
@@ -72,8 +74,24 @@ pub fn Throttle.count_run(edit self) -> Reach? {
   @reach
 }
 
+// Notes that a guess was dropped because the queue was full. That isn't an outcome, and only
+// matters at the next review.
+pub fn Throttle.note_overflow(edit self) {
+  claim @has_overflowed == (old @has_overflowed or old @to_skip == 0)
+  claim self == Throttle { ..old self, has_overflowed: @has_overflowed }
+
+  if @to_skip == 0 { @has_overflowed = true }
+}
+
 // Returns the new reach, if it has changed.
 pub fn Throttle.record(edit self, outcome: Outcome) -> Reach? {
+  // A load that has overflowed never reaches further, and drops alone never pause a load.
+  claim if old @has_overflowed { @reach <= old @reach }
+  claim if old @reach > 0 and @reach == 0 {
+    old @recent.harmful + Int(outcome is :harmful) >= 4
+      or old (@recent.timely + @recent.late) + Int(outcome is :timely | :late) < 8
+  }
+
   // If this is the last outcome of 16, and a quarter of them did harm, the reach is halved.
   claim if not @is_fixed and old @to_skip == 0 and old @recent.total() == 15 {
     if old @recent.harmful + Int(outcome is :harmful) >= 4 { @reach == old @reach / 2 }
@@ -84,6 +102,8 @@ pub fn Throttle.record(edit self, outcome: Outcome) -> Reach? {
   spec is_last = size_of(old @recent) == 15
   claim @reach
     == if is_counted and is_last { reviewed_reach(old self, outcome) } else { old @reach }
+  claim @back_offs == old @back_offs + Int(@reach < old @reach)
+  claim @has_overflowed == (old @has_overflowed and not (is_counted and is_last))
   claim if is_counted and is_last { size_of(@recent) == 0 }
   claim if is_counted and not is_last {
     size_of(@recent) == size_of(old @recent) + 1
@@ -102,6 +122,7 @@ pub fn Throttle.record(edit self, outcome: Outcome) -> Reach? {
   if @recent.total() < outcomes_per_review { return none }
 
   before = @reach
+  @has_overflowed = false
   match review(replace(edit @recent, Outcomes {})) {
     :back_off => @back_off()
     :hold => @next_pause = shortest_pause

@@ -1,13 +1,13 @@
 # Notes
 
 ## Open questions about the spec
-- Where does a guess belong if it's issued in the warm-up and gets its outcome afterwards? The ticket doesn't say. It's taken to be the warm-up's, and is left out along with its outcome, so that each row's outcomes still add up to its issued. Counting it as issued in the rest of the run would add up too.
+- Should a load keep a long reach while many of its guesses go unused? It can, since so many outcomes are left out after a rise. The loop in REVIEWS.md's question 7 leaves 39% unused with `--reach 256 --queue 256`.
 
 ## Rules that must always hold
 1. A guess never faults or touches a device.
 2. Guessing never changes a program's result.
 3. A waiting real request always goes ahead of a waiting guess.
-4. Every issued guess is counted in exactly one outcome, for the load that made it. The report has both the guess and its outcome, or neither if it was issued in the warm-up.
+4. Every issued guess is counted in exactly one outcome, for the load that made it. The report has both the guess and its outcome, or neither if it was issued in the warm-up, even if its outcome came later.
 5. A line that's already on its way isn't requested again.
 6. A load whose guesses crowd out useful data backs off.
 7. The cycles reported for "without guesses" are what the program really takes with guessing off.
@@ -16,6 +16,7 @@
 10. A load whose limit is 0 issues no guess, and is charged nothing.
 11. A warm-up changes only what's reported. The program's output, the exit code, the events, and each load's final reach and pattern are the same with it as without.
 12. The warm-up's instructions and cycles, added to those of the routines' `(all)` row, are exactly those of the same run without `--warm-up`.
+13. No review raises the reach of a load that has overflowed, and drops alone never pause a load.
 
 ## Other rules that a user would notice
 - A guess is harmful if it's still unused and taking up room in a cache set when the program misses a line of that set that it would have hit with no guessing. A wrong guess that only delays a real request on the bus is unused, and the delay is reported in cycles.
@@ -36,7 +37,8 @@
 - Every guess goes through the queue, even if the bus is free, so `--queue 0` drops them all.
 - A real request wins the bus even in the cycle that it's made. It can't interrupt a guess that has started.
 - One harmful guess can cost several misses, and it stays in the cache.
-- After a review raises a load's reach to N, its next N outcomes are left out of its review.
+- After a review raises a load's reach to N, its next N outcomes are left out of its review. Until they've all come, a full queue doesn't make it overflow.
+- An overflow in the warm-up counts at the load's next review, even if that comes after the warm-up.
 - A pause lasts for 256 runs of the load, and doubles with each pause up to 16,384, until a review doesn't back off. The load starts again with a reach of 1.
 - Guesses that are left when the run ends don't change any reach.
 - `--blame` charges saved cycles to the load whose guess brought or is bringing the line, even a harmful guess, and bus cycles to the load whose guess last started before the miss.

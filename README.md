@@ -108,7 +108,8 @@ A second cache that never guesses runs beside the real one, and gives the *no gu
 - **The cache** has `--sets` (64) sets of `--ways` (4) lines of 64 bytes, and evicts the least recently used.
 - **The bus** starts at most one line every `--interval` (10) cycles, which arrives `--latency` (100) cycles later. Up to `--queue` (16) guesses wait for it in order, behind any real request.
 - **Learning.** Each load remembers the last 16 differences between its addresses. Once a run of 1 to 16 differences has come twice in a row, the load follows it ahead, and guesses the lines that it crosses, until the pattern breaks.
-- **Reach** is how many lines ahead a load guesses. Its limit is `--reach` (16), or the load's `--reach-for`. It starts at 2, or at the limit if that's lower, and is reviewed after every 16 outcomes. It's halved if 4 were harmful or fewer than 8 were used. Otherwise it's doubled, up to the limit, if 12 were used and more were late than harmful. At 0 the load pauses, and later tries again unless its limit is 0. A used guess is left out of the review if its line would have been a hit with no guessing, since it only brought back what guesses had pushed out.
+- **Reach** is how many lines ahead a load guesses. Its limit is `--reach` (16), or the load's `--reach-for`. It starts at 2, or at the limit if that's lower, and is reviewed after every 16 outcomes. It's halved if 4 were harmful or fewer than 8 were used. If not, but the load has overflowed, it's halved too, unless it's 1, where it stays. Either halving is a *back-off*. Otherwise it's doubled, up to the limit, if 12 were used and more were late than harmful. At 0 the load pauses, and later tries again unless its limit is 0. A used guess is left out of the review if its line would have been a hit with no guessing, since it only brought back what guesses had pushed out.
+- **Overflow.** A load has overflowed if one of its guesses was dropped because the queue was full, since its last review or the run's start. A drop isn't an outcome, so it brings no review any sooner.
 
 ### The limits of backing off
 A load can go on costing more than it saves, in two ways. `--blame` shows both, and `--reach-for` stops them.
@@ -148,6 +149,7 @@ These rules are proved for any run in which the emulator itself doesn't crash. T
 | No line has two requests at once, whether they're waiting or on their way. | That a cached line isn't guessed. |
 | When the run ends, each load's four outcomes add up to the guesses that it issued after any warm-up. A guess stays with the load that it was queued for. | That it's queued for the right load, which outcome it gets, and that a guess from the warm-up gets one. |
 | An outcome changes a reach only at a review, by the rule under "The memory unit". A reach never passes its limit, and never changes with `--fixed`. | That the load's outcomes reach its review, which of them are left out, and that its guesses keep within its reach. |
+| Once an overflow is noted for a load, its next review doesn't raise its reach. A load only pauses at a review in which 4 guesses were harmful or fewer than 8 were used, and so never for drops alone. | That a full queue, and no other drop, is noted as an overflow. |
 | Without `--fixed`, a load whose reviews see only harmful guesses ends up paused. Unless its limit is 0, it tries again with a reach of 1 once it has run at most 16,384 more times. | That each run of the load is counted, and each pause's length. |
 | An access's *no guesses* stall depends only on the cache's shape, the latency and the lines that the program has used. With `--reach 0` and no `--reach-for` above 0, that's its real stall. | Which lines a cache holds, the counts of misses, and the split into saved, crowding and bus. |
 | What `--blame` charges for an access adds up to exactly that access's saved, crowding and bus. That there's a load to charge isn't proved, but is checked at every charge. | Which load is charged, and that `--blame` changes nothing else. |

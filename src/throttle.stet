@@ -122,11 +122,12 @@ pub fn Throttle.record(edit self, outcome: Outcome) -> Reach? {
   if @recent.total() < outcomes_per_review { return none }
 
   before = @reach
-  @has_overflowed = false
+  has_overflowed = replace(edit @has_overflowed, false)
   match review(replace(edit @recent, Outcomes {})) {
     :back_off => @back_off()
-    :hold => @next_pause = shortest_pause
-    :reach_further => @reach_further()
+    _ if has_overflowed and @reach > 1 => @back_off()
+    :reach_further if not has_overflowed => @reach_further()
+    :hold | :reach_further => @next_pause = shortest_pause
   }
 
   if @reach == before { none } else { @reach }

@@ -62,3 +62,35 @@ test "the outcomes just after the reach grows aren't held against it" {
   for _ in 0..16 { _ = throttle.record(:timely) }
   expect throttle.reach == 4
 }
+
+test "an overflow halves the reach at the next review only, and never below 1" {
+  var throttle = Throttle(max_reach: 4, is_fixed: false)
+  expect throttle.after(:late) == 4 and throttle.after(:timely) == 4
+  for reach in [2, 1, 1] {
+    throttle.note_overflow()
+    expect throttle.after(:late) == reach
+  }
+
+  expect throttle.back_offs == 2 and throttle.after(:late) == 2
+}
+
+test "an overflow doesn't count until the outcomes after a rise have been left out" {
+  (outcomes_since_rise, reach) = each((0, 8), (3, 8), (4, 2))
+  var throttle = Throttle(max_reach: 16, is_fixed: false)
+  for _ in 0..16 + outcomes_since_rise { _ = throttle.record(:late) }
+  throttle.note_overflow()
+  expect throttle.after(:late) == reach
+}
+
+test "an overflow adds nothing to a back-off, and doesn't make the next pause longer" {
+  var throttle = Throttle(max_reach: 2, is_fixed: false)
+  for reach in [1, 0] {
+    throttle.note_overflow()
+    expect throttle.after(:harmful) == reach
+  }
+
+  expect throttle.back_offs == 2 and throttle.runs_until_resumed() == 256
+  throttle.note_overflow()
+  expect throttle.after(:timely) == 1
+  expect throttle.after(:harmful) == 0 and throttle.runs_until_resumed() == 256
+}

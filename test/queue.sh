@@ -36,3 +36,42 @@ main+1  load r2, [r1 + 0x100200]  285,715  105,715     285,715  25,344,689      
 main+2  load r2, [r1 + 0x200400]  285,714  103,488     285,714  25,379,982         0  68,479
 main+3  load r2, [r1 + 0x300600]  285,714  105,704     285,714  25,231,083         0  74,727
 REPORT
+
+# Each of the runs below takes under a second, but would take minutes if the queue were searched.
+run_quickly() {
+  timeout 20 "$PROGRAM" run "$@" > out || { echo "run $*: it failed, or took too long"; exit 1; }
+}
+
+# Reads all of RAM ten times.
+cat > all_of_ram.asm <<'SOURCE'
+main:
+  set r2, input
+  set r4, 10
+.pass:
+  set r1, 0
+.line:
+  load r3, [r1]
+  add r1, r1, 64
+  blt r1, r2, .line
+  sub r4, r4, 1
+  bne r4, r0, .pass
+  halt
+SOURCE
+run_quickly all_of_ram.asm --reach 262144 --queue 262144
+cat > longest <<'REPORT'
+Cycles in each routine
+routine  instructions   no guesses      - saved  + crowding  + bus    = cycles  change
+main        7,864,353  270,008,353  243,790,324           0      0  26,218,029  -90.3%
+(all)       7,864,353  270,008,353  243,790,324           0      0  26,218,029  -90.3%
+
+Guesses made by each load
+load       issued  timely       late  unused  harmful  dropped    reach  back-offs  pattern
+main+3  2,621,410       0  2,621,410       0        0        0  262,144          0  +64
+
+Misses, and cycles saved or lost, at each load and store
+access  instruction         runs     misses  no guesses        saved  crowding  bus
+main+3  load r3, [r1]  2,621,440  2,621,440   2,621,440  243,790,324         0    0
+REPORT
+diff longest out
+run_quickly all_of_ram.asm --reach 32768 --queue 32768
+sed 's/  reach/ reach/; s/262,144/32,768/' longest | diff - out

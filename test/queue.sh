@@ -75,3 +75,38 @@ REPORT
 diff longest out
 run_quickly all_of_ram.asm --reach 32768 --queue 32768
 sed 's/  reach/ reach/; s/262,144/32,768/' longest | diff - out
+
+# The first load keeps the queue long, so the second's guesses are wanted while they're deep in it.
+cat > overtaken.asm <<'SOURCE'
+main:
+  set r2, 0x800000
+  set r4, 5
+.pass:
+  set r1, 0
+.line:
+  load r3, [r1]
+  load r3, [r1 + 0x800000]
+  add r1, r1, 64
+  blt r1, r2, .line
+  sub r4, r4, 1
+  bne r4, r0, .pass
+  halt
+SOURCE
+run_quickly overtaken.asm --fixed --interval 100 --queue 262144 --reach 131072 \
+  --reach-for main+4=4096
+diff - out <<'REPORT'
+Cycles in each routine
+routine  instructions   no guesses     - saved  + crowding       + bus     = cycles  change
+main        2,621,458  133,693,458  65,480,927           0  62,859,586  131,072,117   -2.0%
+(all)       2,621,458  133,693,458  65,480,927           0  62,859,586  131,072,117   -2.0%
+
+Guesses made by each load
+load     issued   timely  late  unused  harmful  dropped    reach  back-offs  pattern
+main+3  655,363  654,768   593       2        0   92,882  131,072          0  +64
+main+4      585        0   585       0        0  580,452    4,096          0  +64
+
+Misses, and cycles saved or lost, at each load and store
+access  instruction                  runs   misses  no guesses       saved  crowding         bus
+main+3  load r3, [r1]             655,360   74,912     655,360  58,046,587         0   7,134,328
+main+4  load r3, [r1 + 0x800000]  655,360  581,040     655,360   7,434,340         0  55,725,258
+REPORT

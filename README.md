@@ -137,7 +137,7 @@ Code is kept apart from the 16 MiB of RAM, which starts as zeros. Three uncached
 | `output` | 0x1000004 | A store writes a byte. |
 | `print` | 0x1000008 | A store writes a decimal number and a newline. |
 
-With the default hardware it runs about 75 to 500 million instructions a second. Ways and lines in flight are searched one by one, so thousands of either make it much slower: reading all of RAM takes seconds with 4,096 ways, and minutes with 262,144. `--blame` takes about 500 bytes for each row of its table.
+With the default hardware it runs about 75 to 500 million instructions a second. Ways and lines in flight are searched one by one, so thousands of either make it much slower: reading all of RAM takes seconds with 4,096 ways, and minutes with 262,144. A long queue doesn't slow it. `--blame` takes about 500 bytes for each row of its table.
 
 ## What's proved, and what's tested
 These rules are proved for any run in which the emulator itself doesn't crash. The proofs are about the counts that the emulator keeps. Adding them up by routine or by load, and printing them, are only tested.
@@ -147,6 +147,7 @@ These rules are proved for any run in which the emulator itself doesn't crash. T
 | No guess faults, touches a device or changes a result. The registers, RAM, unread input, faults and output are those of the processor running alone. | What the instructions do, reading the input and printing the output. |
 | The bus never starts a guess while a real request is waiting. Every stall is shorter than the latency plus the interval. | The exact stall. |
 | No line has two requests at once, whether they're waiting or on their way. | That a cached line isn't guessed. |
+| The work of asking the bus for a line, offering it a guess or starting one doesn't grow with the number of waiting guesses, by Stet's count of steps. | How long a run really takes. |
 | When the run ends, each load's four outcomes add up to the guesses that it issued after any warm-up. A guess stays with the load that it was queued for. | That it's queued for the right load, which outcome it gets, and that a guess from the warm-up gets one. |
 | An outcome changes a reach only at a review, by the rule under "The memory unit". A reach never passes its limit, and never changes with `--fixed`. | That the load's outcomes reach its review, which of them are left out, and that its guesses keep within its reach. |
 | Once an overflow is noted for a load, its next review doesn't raise its reach. A load only pauses at a review in which 4 guesses were harmful or fewer than 8 were used, and so never for drops alone. | That a full queue, and no other drop, is noted as an overflow. |

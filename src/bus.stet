@@ -1,6 +1,7 @@
 // The path to memory, which real requests and guesses share. It starts one line at a time, and
 // several can be on their way at once.
 import cost
+import ./guess_queue { GuessQueue }
 import ./guesses { Guess }
 import ./memory_map { Line }
 
@@ -19,13 +20,13 @@ pub type Bus {
   pub readonly queue_size: Size,
   // The processor stalls on a miss, so there's never a second real request.
   pub readonly waiting_real: Line? = none,
-  pub readonly waiting_guesses: List<Guess> = [],
+  pub readonly queue: GuessQueue = GuessQueue(),
   pub readonly on_its_way: List<Transfer> = [],  // In order of arrival.
   pub readonly free_at: Int = 0,                 // The first cycle at which a line could start.
 }
   // No line is asked for twice at once, whether by guesses or by a real request.
   claim every line: Int { @requests_for(line) <= 1 }
-  claim @waiting_guesses.size <= @queue_size
+  claim @queue.size <= @queue_size
 
   // Lines start at least `interval` apart, and each takes `latency`, so they arrive in order.
   claim every later in 0..@on_its_way.size {
@@ -39,7 +40,7 @@ pub type Bus {
 // How many requests for the line are waiting or on their way.
 spec fn Bus.requests_for(self, line: Int) -> Int {
   Int(@waiting_real is some(real) and real == line)
-    + @waiting_guesses.count(guess => guess.line == line)
+    + @queue.guesses.count(guess => guess.line == line)
     + @on_its_way.count(transfer => transfer.line == line)
 }
 
@@ -55,7 +56,7 @@ pub spec fn Bus.is_idle(self, now: Int) -> Bool {
 
 // A real request for this line has the bus to itself.
 pub spec fn Bus.is_only_for(self, line: Int) -> Bool {
-  @waiting_guesses.is_empty() and match @on_its_way {
+  @queue.is_empty() and match @on_its_way {
     [] => @waiting_real == line
     [only] => @waiting_real is none
       and only.line == line
@@ -96,7 +97,7 @@ pub spec fn Bus.open_guesses(self, site: Int) -> Int {
 }
 
 pub spec fn Bus.has_no_guess_by(self, site: Size) -> Bool {
-  (every guess in @waiting_guesses { guess.site != site })
+  (every guess in @queue.guesses { guess.site != site })
     and every transfer in @on_its_way { transfer.guessed_by != site }
 }
 
@@ -107,9 +108,7 @@ pub fn Bus.new(latency: Cycles, interval: Cycles, queue_size: Size) -> Bus {
   Bus { latency, interval, queue_size }
 }
 
-pub fn Bus.has_waiting(self) -> Bool {
-  @waiting_real is not none or not @waiting_guesses.is_empty()
-}
+pub fn Bus.has_waiting(self) -> Bool { @waiting_real is not none or not @queue.is_empty() }
 
 // The load whose guess a miss of this line would wait for: the one that's bringing the line, or
 // else the one that started last.
@@ -152,28 +151,29 @@ pub fn Bus.request(edit self, line: Line, now: Int) -> Request {
 
   @free_at = max(@free_at, now)
   @waiting_real = line
-  at = @waiting_guesses.find_where(guess => guess.line == line) else return :queued
-  :replaced(@waiting_guesses.remove(at))
+  if @queue.remove(line) is some(guess) { :replaced(guess) } else { :queued }
 }
 
 pub type Offer = queued | already_requested | queue_full
 
 pub fn Bus.offer(edit self, guess: Guess, now: Int) -> Offer {
+  proved require not guess.is_from_warm_up
+
   claim cost.steps() <= (old self).step_limit()
   claim @waiting_real == old @waiting_real and @on_its_way == old @on_its_way
   claim (result is :already_requested) == ((old self).requests_for(guess.line) > 0)
-  claim if result is :queue_full { @waiting_guesses.size == @queue_size }
-  claim @waiting_guesses
-    == if result is :queued { old @waiting_guesses + [guess] } else { old @waiting_guesses }
+  claim if result is :queue_full { @queue.size == @queue_size }
+  claim @queue.guesses
+    == if result is :queued { old @queue.guesses + [guess] } else { old @queue.guesses }
 
   is_requested = @waiting_real == guess.line
-    or @waiting_guesses.any(waiting => waiting.line == guess.line)
+    or @queue.has(guess.line)
     or @on_its_way.any(transfer => transfer.line == guess.line)
   if is_requested { return :already_requested }
-  if @waiting_guesses.size >= @queue_size { return :queue_full }
+  if @queue.size >= @queue_size { return :queue_full }
 
   @free_at = max(@free_at, now)
-  @waiting_guesses.push(guess)
+  @queue.push(guess.line, guess.site)
   :queued
 }
 
@@ -186,21 +186,21 @@ pub fn Bus.start_next(edit self) -> Transfer {
 
   // A waiting real request goes ahead of every waiting guess.
   claim if old @waiting_real is some(line) {
-    result.line == line and result.guessed_by is none and @waiting_guesses == old @waiting_guesses
+    result.line == line and result.guessed_by is none and @queue.guesses == old @queue.guesses
   }
 
   // Otherwise it's the oldest guess, which still belongs to the load that made it.
   claim if old @waiting_real is none {
-    result.line == (old @waiting_guesses)[0].line
-      and result.guessed_by == (old @waiting_guesses)[0].site
-      and @waiting_guesses == (old @waiting_guesses)[1..]
+    result.line == (old @queue.guesses)[0].line
+      and result.guessed_by == (old @queue.guesses)[0].site
+      and @queue.guesses == (old @queue.guesses)[1..]
   }
 
   arrives_at = @free_at + @latency
   transfer = if @waiting_real.take() is some(line) {
     Transfer { line, arrives_at, guessed_by: none }
   } else {
-    guess = @waiting_guesses.remove(0)
+    guess = @queue.take_oldest()
     Transfer { line: guess.line, arrives_at, guessed_by: guess.site }
   }
 
@@ -220,4 +220,8 @@ pub fn Bus.end_warm_up(edit self) {
   for edit transfer in @on_its_way { transfer.is_from_warm_up = true }
 }
 
-pub fn Bus.take_waiting_guesses(edit self) -> List<Guess> { replace(edit @waiting_guesses, []) }
+pub fn Bus.take_waiting_guesses(edit self) -> List<Guess> {
+  var taken = List<Guess>()
+  while not @queue.is_empty() { taken.push(@queue.take_oldest()) }
+  taken
+}

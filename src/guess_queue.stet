@@ -75,6 +75,7 @@ pub fn GuessQueue.remove(edit self, line: Line) -> Guess? {
     result is none and self == old self
   }
 
+  if @is_empty() { return none }  // Every miss asks, and a random line's node is slow to fetch.
   Node { site, before, after } = @nodes[line]
   guess = Guess { line, site: try site }
   spec at = found else 0

@@ -407,7 +407,7 @@ inline fn MemoryUnit.start_next(edit self) {
 fn MemoryUnit.land_next(edit self) -> Transfer {
   claim [result] + @bus.on_its_way == old @bus.on_its_way and @hardware == old @hardware
   claim @bus.waiting_real == old @bus.waiting_real and @bus.free_at == old @bus.free_at
-  claim @bus.waiting_guesses == old @bus.waiting_guesses
+  claim @bus.queue == old @bus.queue
   claim if result.guessed_by is none { @cache == after_fill(old @cache, result.line) }
 
   transfer = @bus.take_arrival()

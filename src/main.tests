@@ -136,6 +136,27 @@ test "a program ends even if its input never does" with scenarios {
   })
 }
 
+test "a program that reads no input doesn't wait for any" with scenarios {
+  with_tool(() => {
+    write_file("a.asm", "f: set r1, 7\nstore r1, [print]\nhalt")
+    process = start_command("run a.asm --input -")
+    expect process.wait_for_exit(1m) == 0 and process.stdout().starts_with("7\n\nCycles")
+  })
+}
+
+test "a prompt is printed before its answer is waited for, and one line is enough" with scenarios {
+  with_tool(() => {
+    write_file(
+      "a.asm",
+      "f: set r1, 63\nstore r1, [output]\nload r1, [input]\nstore r1, [print]\nhalt",
+    )
+    process = start_command("run a.asm --input -")
+    expect process.wait_for_exit(1m) is none and process.stdout() == "?"
+    process.type_text("A\n")
+    expect process.wait_for_exit(1m) == 0 and process.stdout().starts_with("?65\n\nCycles")
+  })
+}
+
 test "a run gets its input in order, and only waits for what it could soon read" (seed: Int)
     with scenarios {
   set_time_limit(120s)

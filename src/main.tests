@@ -1187,6 +1187,7 @@ fn random_limits(edit rng: random.Rng, routines: [Routine]) -> List<(Text, Int)>
     }
   }
 
+  if names.is_empty() { return [] }
   rng.shuffle(edit names)
   names.truncate(1 + rng.below(names.size))
   names.map(name => (name, pick(edit rng, [0, 0, 1, 5, 40])))
@@ -1240,8 +1241,15 @@ fn compare_with_plain_run(seed: Int, has_warm_up: Bool = false) -> List<List<Tex
 
   expected = plain_run.expected(routines, "!", options)
   write_file("a.asm", plain_processor.source_of(routines))
-  ended = run_command(command, input: "!")
+  expect_same_run(run_command(command, input: "!"), expected, has_warm_up)
+}
 
+// Returns the cells of the report.
+fn expect_same_run(
+  ended: CommandResult,
+  expected: plain_run.Expected,
+  has_warm_up: Bool,
+) -> List<List<Text>> {
   expect ended.exit_code == Int(expected.complaint is not none)
   expect ended.stderr == (expected.complaint.map(text => "fetchahead: {text}\n") else "")
 
@@ -1263,6 +1271,43 @@ test "all that a run prints matches a plain model, whatever the options" (seed: 
 test "all that a run with a warm-up prints matches the plain model too" (seed: Int) with scenarios {
   set_time_limit(120s)
   with_tool(() => _ = compare_with_plain_run(seed, has_warm_up: true))
+}
+
+test "a run waits just when it has no byte to take, and the pieces change nothing" (seed: Int)
+    with scenarios {
+  set_time_limit(120s)
+  var rng = random.new(seed), command = "run a.asm --input -"
+  routines = workloads.dialogue(edit rng)
+  var options = random_options(edit rng, edit command, routines)
+  options.warm_up = rng.below(pick(edit rng, [1, 10, 100]))
+  input = List.filled_by(rng.below(60), _ => u8(rng.below(256)))
+  with_tool(() => {
+    write_file("a.asm", plain_processor.source_of(routines))
+    process = start_command("{command} --warm-up {options.warm_up}")
+    var sent = 0
+    while plain_processor.output_when_starved(routines[0].code, input[..sent], options.max_steps)
+        is some(output) {
+      expect process.wait_for_exit(1s) is none and process.stdout_bytes() == output
+      if sent == input.size {
+        process.close_input()
+        break
+      }
+
+      end = min(sent + pick(edit rng, [1, 1, 2, 20]), input.size)
+      process.type_bytes(input[sent..end])
+      sent = end
+    }
+
+    exit_code = process.wait_for_exit(1s)
+    expect exit_code is not none
+    ended = CommandResult {
+      exit_code: exit_code else 0,
+      stdout: process.stdout(),
+      stderr: process.stderr(),
+    }
+
+    _ = expect_same_run(ended, plain_run.expected(routines, input, options), options.warm_up > 0)
+  })
 }
 
 // A column that was always 0 in those runs could be wrong unnoticed.

@@ -97,6 +97,19 @@ pub fn PlainProcessor.step(edit self) -> Int? fails Fault {
   used
 }
 
+// What a program has printed when it first wants more input than this, or none if it ends first.
+pub fn output_when_starved(code: [Operation], input: [u8], max_steps: Int?) -> List<u8>? {
+  // A byte is added, to see whether the program takes it.
+  var processor = PlainProcessor { code, input: concat([input, "?"]) }, steps = 0
+  while not processor.is_halted and max_steps != steps {
+    _ = processor.step() catch _ { return none }
+    if processor.input.is_empty() { return processor.output }
+    steps += 1
+  }
+
+  none
+}
+
 fn calculate(mnemonic: Str, b: Int, value: Int) -> Int fails Fault {
   if mnemonic is "div" | "rem" and value == 0 { fail Fault { message: "division by zero" } }
   match mnemonic {

@@ -83,6 +83,34 @@ pub fn routines(edit rng: random.Rng) -> List<Routine> {
   [Routine { name: "main", code: main }] + loops
 }
 
+// A loop that prompts, reads its input and uses RAM in any order. It may fault instead of halting.
+pub fn dialogue(edit rng: random.Rng) -> List<Routine> {
+  parts: List<List<Operation>> = [
+    [Operation { mnemonic: "load", a: 1, number: input_device }],
+    [Operation { mnemonic: "loadb", a: 1, number: input_device }],
+    [Operation { mnemonic: "store", a: 1, number: print_device }],
+    [Operation { mnemonic: "store", a: 10, number: output_device }],
+    [
+      Operation { mnemonic: "load", a: 3, b: 2 },
+      Operation { mnemonic: "add", a: 2, b: 2, number: 64 },
+    ],
+    [
+      Operation { mnemonic: "and", a: 4, b: 1, number: 0xfc },
+      Operation { mnemonic: "store", b: 4 },
+    ],
+  ]
+
+  var code: List<Operation> = [Operation { mnemonic: "set", a: 10, number: 1 + rng.below(30) }]
+  for _ in 0..1 + rng.below(8) { code += parts[rng.below(parts.size)] }
+  code += [
+    Operation { mnemonic: "sub", a: 10, b: 10, number: 1 },
+    Operation { mnemonic: "bne", a: 10, number: 1 },
+    Operation { mnemonic: if rng.below(4) == 0 { "rem" } else { "halt" } },
+  ]
+
+  [Routine { name: "main", code }]
+}
+
 // A loop that's to be placed at instruction `start`. Each of its accesses follows a stride or a
 // pattern, which breaks where it wraps around its part of RAM. r10 counts down, and r9 adds up.
 fn walk(edit rng: random.Rng, start: Int) -> List<Operation> {

@@ -17,6 +17,7 @@
 11. A warm-up changes only what's reported. The program's output, the exit code, the events, and each load's final reach and pattern are the same with it as without.
 12. The warm-up's instructions and cycles, added to those of the routines' `(all)` row, are exactly those of the same run without `--warm-up`.
 13. No review raises the reach of a load that has overflowed, and drops alone never pause a load.
+14. The output and the report depend on the input's bytes, never on when they arrive or in what pieces.
 
 ## Other rules that a user would notice
 - A guess is harmful if it's still unused and taking up room in a cache set when the program misses a line of that set that it would have hit with no guessing. A wrong guess that only delays a real request on the bus is unused, and the delay is reported in cycles.
@@ -52,7 +53,7 @@
 - A program that faults or is stopped still gets its report, with any `--blame` table. The instruction that faulted isn't counted.
 - Dividing by zero, an unaligned word, using a device the wrong way round and running past the last instruction are faults. A shift uses the low 5 bits of its count.
 - An interrupted run gets no report, so a program that never halts needs `--max-steps`.
-- `--input` may be endless. It's read ahead of the program, so the run waits for a pipe or a terminal until it has 16,384 unread bytes, a byte for each step that's left, or the input's end. If a read fails partway, the run ends with exit code 2 and no report.
+- `--input` may be endless. It's read only when the program needs a byte, up to 64 KB at a time. If a read fails, the run ends there with exit code 2 and no report, so a run that never reads doesn't notice. An `--input` that can't be opened, or names a folder, is refused before the run.
 - `halt` counts as an instruction. If it's the last one that `--max-steps` allows, the program has halted, and wasn't stopped.
 - `run` and `list` read a file as source if its name ends in `.asm`, and otherwise as a byte program.
 - A byte program from elsewhere may repeat a routine's name, or use one such as `r1` or `print`. It runs, but its listing won't assemble.

@@ -137,6 +137,8 @@ Code is kept apart from the 16 MiB of RAM, which starts as zeros. Three uncached
 | `output` | 0x1000004 | A store writes a byte. |
 | `print` | 0x1000008 | A store writes a decimal number and a newline. |
 
+A run only waits for input at a load of `input` that has no byte to take. All its output is printed by then, so a program can prompt. It goes on once a byte comes, or the input ends.
+
 With the default hardware it runs about 75 to 500 million instructions a second. Ways and lines in flight are searched one by one, so thousands of either make it much slower: reading all of RAM takes seconds with 4,096 ways, and minutes with 262,144. A long queue doesn't slow it. `--blame` takes about 500 bytes for each row of its table.
 
 ## What's proved, and what's tested
@@ -145,6 +147,7 @@ These rules are proved for any run in which the emulator itself doesn't crash. T
 | Proved | Only tested |
 |-|-|
 | No guess faults, touches a device or changes a result. The registers, RAM, unread input, faults and output are those of the processor running alone. | What the instructions do, reading the input and printing the output. |
+| The processor only stops for input at a load of `input` that has no byte to take, before the input's end. | That the command waits only then, with all its output printed, and that when the bytes come changes nothing. |
 | The bus never starts a guess while a real request is waiting. Every stall is shorter than the latency plus the interval. | The exact stall. |
 | No line has two requests at once, whether they're waiting or on their way. | That a cached line isn't guessed. |
 | The work of asking the bus for a line, offering it a guess or starting one doesn't grow with the number of waiting guesses, by Stet's count of steps. | How long a run really takes. |
@@ -165,7 +168,7 @@ It's also proved that no file can crash the reader of byte programs.
 Nothing is proved of the trace, the patterns that loads learn or the assembler. Besides examples, the tests use plain versions that call none of the emulator's code:
 - Random code runs on a plain processor, a step at a time.
 - Random accesses run on a memory unit that ticks through every cycle, which gives each stall, outcome, reach, pattern, charge and event.
-- Random programs run through the whole command with random options. Every cell of the report and the trace has to match, and the *no guesses* columns have to match a second run with guessing off.
+- Random programs run through the whole command with random options. Every cell of the report and the trace has to match, and the *no guesses* columns have to match a second run with guessing off. Some get their input in random pieces, and have to wait just where the plain processor runs out.
 
 Those last two are also run with a warm-up, which the plain versions only strike from their records afterwards. Random programs are run with a warm-up and without, and have to have the same output, exit code, events, reaches and patterns, and the same instructions and cycles in all.
 

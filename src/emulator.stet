@@ -53,6 +53,7 @@ pub fn Emulator.runs_of(self, instruction: Int) -> Int {
 }
 
 pub fn Emulator.add_input(edit self, bytes: [u8]) { @processor.add_input(bytes) }
+pub fn Emulator.end_input(edit self) { @processor.end_input() }
 
 // Runs at most `max_steps` more instructions, and returns what they wrote to the output devices.
 pub fn Emulator.run(edit self, max_steps: Int) -> List<u8> {

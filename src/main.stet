@@ -125,27 +125,34 @@ fn assemble(source: cli.File, out: cli.File) {
   }
 }
 
+// This reads nothing, since that could wait.
 fn open_input(file: cli.FileOrDash?) -> io.Reader? {
   named = try file
-  io.reader_or_stdin(named.path()) catch e { fail Failure.bad_input(e.unquoted()) }
-}
+  {
+    // A folder would open, and only fail when the program read it.
+    if named.path() is some(path) and io.stat(path)?.kind == :folder {
+      fail io.error(path, :is_folder)
+    }
 
-// Supplies as much input as this many steps could read, which is a byte each. `input` becomes none
-// at its end, since a terminal would wait for more if it were asked again.
-fn supply_input(edit emulator: Emulator, edit input: io.Reader?, steps: Int) {
-  while emulator.processor.unread_input() < steps {
-    edit reader = input else return
-    next = reader.next() catch e { fail Failure.bad_input(e.unquoted()) }
-    if next is some(bytes) { emulator.add_input(bytes) } else { input = none }
+    io.reader_or_stdin(named.path())
+  } catch e {
+    fail Failure.bad_input(e.unquoted())
   }
 }
 
-// Input is read before each slice and output is printed after it, so a long run shows progress and
-// takes no more memory.
+// Waits for the input's next piece, however small, or for its end.
+fn supply_input(edit emulator: Emulator, edit input: io.Reader?) {
+  proved require emulator.processor.status is :needs_input
+
+  edit reader = input else return emulator.end_input()
+  next = reader.next() catch e { fail Failure.bad_input(e.unquoted()) }
+  if next is some(bytes) { emulator.add_input(bytes) } else { emulator.end_input() }
+}
+
+// Output is printed after each slice, so a long run shows progress and takes no more memory.
 const steps_per_slice = 16_384
 
-// A slice is split where the warm-up ends, and not cut short there, so that a warm-up doesn't
-// change when input is read.
+// A slice is cut short where the program needs input, and where the warm-up ends.
 fn run_slice(edit emulator: Emulator, steps: Int, warm_up: Count) -> List<u8> {
   spec start = old emulator.processor.steps
   claim start <= emulator.processor.steps <= start + max(steps, 0)
@@ -157,8 +164,8 @@ fn run_slice(edit emulator: Emulator, steps: Int, warm_up: Count) -> List<u8> {
   if not 0 < left <= steps { return emulator.run(steps) }
 
   output = emulator.run(left)
-  emulator.end_warm_up()
-  output + emulator.run(steps - left)
+  if emulator.processor.steps == warm_up { emulator.end_warm_up() }
+  output
 }
 
 fn run(file: cli.File, options: Run) {
@@ -166,7 +173,8 @@ fn run(file: cli.File, options: Run) {
   claim before report.report(_, reported) {
     if options.max_steps is some(limit) {
       reported.processor.steps <= limit
-        and (reported.processor.status is not :running or reported.processor.steps == limit)
+        and (reported.processor.status is :halted | :faulted(_)
+          or reported.processor.steps == limit)
     }
   }
 
@@ -201,6 +209,7 @@ fn run(file: cli.File, options: Run) {
   max_steps = options.max_steps else Int.max_value()
   while emulator.processor.status is :running and emulator.processor.steps < max_steps {
     invariant 0 <= emulator.processor.steps <= max_steps
+    invariant emulator.processor.status is not :needs_input
     invariant options.describe(emulator.memory.hardware)
     invariant if options.warm_up == 0 { emulator.warm_up is none }
     invariant if 0 < options.warm_up <= emulator.processor.steps {
@@ -208,10 +217,13 @@ fn run(file: cli.File, options: Run) {
     }
 
     steps = min(steps_per_slice, max_steps - emulator.processor.steps)
-    supply_input(edit emulator, edit input, steps)
     output = run_slice(edit emulator, steps, options.warm_up)
-    last_byte = output.last() else continue
-    print(output)
+    if output.last() is some(byte) {
+      last_byte = byte
+      print(output)
+    }
+
+    if emulator.processor.status is :needs_input { supply_input(edit emulator, edit input) }
   }
 
   emulator.finish()
@@ -235,7 +247,7 @@ fn check_halted(loaded: Program, processor: Processor) {
   place = loaded.places().get(processor.counter) else "instruction {processor.counter}"
   match processor.status {
     :halted => {}
-    :running => fail Failure.unfinished("stopped at {place} by --max-steps")
+    :running | :needs_input => fail Failure.unfinished("stopped at {place} by --max-steps")
     :faulted(fault) => fail Failure.unfinished("fault at {place}: {fault.description()}")
   }
 }

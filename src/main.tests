@@ -84,6 +84,7 @@ test "input that can't be read exits with 2, and a program that can't be saved w
   with_tool(() => {
     write_file("a.asm", "f: halt\n")
     expect run_command("run a.asm --input absent") == refusal(2, "absent: no such file or folder")
+    expect run_command("run a.asm --input .") == refusal(2, ".: it's a folder")
     expect run_command("assemble a.asm -o absent/a")
       == refusal(3, "absent/a: no such file or folder")
   })
@@ -157,18 +158,18 @@ test "a prompt is printed before its answer is waited for, and one line is enoug
   })
 }
 
-test "a run gets its input in order, and only waits for what it could soon read" (seed: Int)
-    with scenarios {
+test "a run gets its input in order, and only waits for what it reads" (seed: Int) with scenarios {
   set_time_limit(120s)
   var rng = random.new(seed)
   steps = 1 + rng.below(50_000)
   is_left_open = rng.below(2) == 0
-  size = if is_left_open { steps + rng.below(100) } else { rng.below(steps + 100) }
-  input = List.filled_by(size, _ => u8(rng.below(255)))
 
   // Each time around, the program reads `loads` bytes and writes the last, or 255 after the end.
   loads = pick(edit rng, [1, 2, 50, 400])
   source = "f:\n{"load r1, [input]\n".repeat(loads)}store r1, [output]\njump f"
+  needed = steps / (loads + 2) * loads + min(steps % (loads + 2), loads)
+  size = if is_left_open { needed + pick(edit rng, [0, 0, 100]) } else { rng.below(steps + 100) }
+  input = List.filled_by(size, _ => u8(rng.below(255)))
   rounds = (steps + 1) / (loads + 2)
   expected = List.filled_by(rounds, round => input.get((round + 1) * loads - 1) else 255)
   pieces = input.chunks(pick(edit rng, [700, 4096, 50_000]))
@@ -1476,7 +1477,7 @@ test "a warm-up doesn't make a run wait for more input" with scenarios {
   with_tool(() => {
     write_file("a.asm", "f: load r1, [input]\nload r1, [input]\nhalt")
     process = start_command("run a.asm --input - --warm-up 1")
-    process.type_text("y".repeat(16_384))
+    process.type_text("yy")
     expect process.wait_for_exit(1m) == 0
   })
 }

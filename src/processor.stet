@@ -19,7 +19,13 @@ pub fn Fault.description(self) -> Text {
   }
 }
 
-pub type Status = running | halted | faulted(Fault)
+pub type Status =
+  | running
+  | needs_input  // The next instruction can't run until a byte comes, or the input ends.
+  | halted
+  | faulted(Fault)
+
+type NoInputYet {}
 
 // `step` is how many instructions had finished before this one.
 pub data Access { step: Int, instruction: Size, address: RamAddress }
@@ -38,6 +44,7 @@ pub type Processor {
   registers: [u32; register_count] = [0; register_count],
   ram: List<u8>,
   input: Deque<u8> = Deque(),  // What has been supplied and not yet read.
+  has_input_ended: Bool = false,
   pub readonly status: Status = :running,
   pub readonly counter: Size = 0,  // The next instruction, or the one that faulted.
   pub readonly steps: Int = 0,
@@ -45,19 +52,30 @@ pub type Processor {
 }
   claim @steps == @runs.sum()
 
+  // It only waits at a load of `input` that has no byte to take, before the input's end.
+  claim if @status is :needs_input {
+    @input.is_empty()
+      and not @has_input_ended
+      and @code.get(@counter) is some(next)
+      and next.opcode.is_load()
+      and @registers[next.b] +% (@registers[next.c] +% next.number) == input_device
+  }
+
 pub fn Processor.new(take code: List<Instruction>) -> Processor {
   Processor { runs: List.filled(code.size, 0), code, ram: List.filled(ram_size, u8(0)) }
 }
 
-pub fn Processor.unread_input(self) -> Size { @input.size }
-
-// A load that finds no input left takes that for its end, so supply it before the steps that could
-// read it.
 pub fn Processor.add_input(edit self, bytes: [u8]) {
+  if @status is :needs_input { @status = :running }
   for byte in bytes { @input.push_back(byte) }
 }
 
-// Runs until the program stops, or has taken `max_steps` more steps.
+pub fn Processor.end_input(edit self) {
+  if @status is :needs_input { @status = :running }
+  @has_input_ended = true
+}
+
+// Runs until the program stops or needs input, or has taken `max_steps` more steps.
 pub fn Processor.run(edit self, max_steps: Int) -> Activity {
   claim old @steps <= @steps <= old @steps + max(max_steps, 0)
   claim if @status is :running { @steps == old @steps + max(max_steps, 0) }
@@ -73,14 +91,20 @@ pub fn Processor.run(edit self, max_steps: Int) -> Activity {
     // A step adds at most one access, which has that step's number.
     invariant are_in_order(activity.accesses, old @steps, @steps)
 
-    @step(edit activity) catch fault { @status = :faulted(fault) }
+    @step(edit activity) catch e {
+      @status = match e {
+        Fault(fault) => :faulted(fault)
+        NoInputYet(_) => :needs_input
+      }
+    }
+
     remaining -= 1
   }
 
   activity
 }
 
-inline fn Processor.step(edit self, edit activity: Activity) fails Fault {
+inline fn Processor.step(edit self, edit activity: Activity) fails Fault | NoInputYet {
   instruction = @code.get(@counter) else fail :no_instruction
   a = @registers[instruction.a]
   b = @registers[instruction.b]
@@ -143,8 +167,9 @@ inline fn Processor.load(edit self, address: u32, width: Width, edit activity: A
   }
 
   if address != input_device { fail Fault.bad_read(address) }
-  byte = @input.pop_front() else return end_of_input
-  byte
+  if @input.pop_front() is some(byte) { return byte }
+  if not @has_input_ended { fail NoInputYet {} }
+  end_of_input
 }
 
 inline fn Processor.store(

@@ -6,6 +6,7 @@ import ./plain_processor { Operation, PlainProcessor }
 fn processor_for(body: Str, input: Str = "") -> Processor {
   var processor = Processor(assembler.assemble("main:\n{body}").code())
   processor.add_input(input)
+  processor.end_input()
   processor
 }
 

@@ -42,3 +42,27 @@ timeout 20 cat pipe > piped.bin &
 expect_exit 0 "$PROGRAM" assemble greet.asm -o pipe
 wait
 cmp greet.bin piped.bin
+
+# A prompt comes before the wait, and one byte answers it, though the pipe stays open.
+cat > ask.asm <<'SOURCE'
+main:
+  set r1, 7
+  store r1, [print]
+  load r1, [input]
+  store r1, [print]
+  halt
+SOURCE
+mkfifo answers
+timeout 20 "$PROGRAM" run ask.asm --input - 0<> answers | {
+  read -r prompt
+  [ "$prompt" = 7 ]
+  printf A > answers
+  cat > out
+}
+[ "$(head -n 1 out)" = 65 ]
+expect_text out 'Guesses made by each load'
+
+# This input is only open for writing, so its first read fails.
+expect_exit 2 "$PROGRAM" run ask.asm --input - 0> unreadable
+[ "$(cat out)" = 7 ]
+expect_text err 'standard input'

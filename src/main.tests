@@ -79,6 +79,47 @@ test "a file of the wrong kind is refused, with where it went wrong" with scenar
   })
 }
 
+const load_zero: [u8] = [12, 1, 0, 0, 0, 0, 0, 0]
+const halt: [u8] = [0, 0, 0, 0, 0, 0, 0, 0]
+
+fn routine_bytes(name: Str, code: [u8]) -> List<u8> {
+  concat([u32(name.size).le_bytes(), name, u32(code.size / 8).le_bytes(), code])
+}
+
+test "a byte program with a name that source couldn't have is refused" with scenarios {
+  (first, second, message) = each(
+    ("twice", "twice", "the routine at byte 25 is named 'twice', as an earlier one is"),
+    ("main", "print", "the routine at byte 24 is named 'print', as a device is"),
+    ("r1", "print", "the routine at byte 4 is named 'r1', as a register is"),
+  )
+  with_tool(() => {
+    write_file("a.bin", concat([
+      "FTCH",
+      routine_bytes(first, load_zero),
+      routine_bytes(second, load_zero + halt),
+    ]))
+    expect run_command(each("run a.bin", "list a.bin")) == refusal(2, "a.bin: {message}")
+  })
+}
+
+test "a routine may be named like an instruction, or a register that doesn't exist" with scenarios {
+  with_tool(() => {
+    write_file("a.bin", concat([
+      "FTCH",
+      routine_bytes("r16", load_zero),
+      routine_bytes("add", halt),
+    ]))
+    ended = run_command("list a.bin")
+    expect ended.exit_code == 0 and ended.stdout == """
+      r16:
+        load r1, [0]                    ; 0, r16+0
+      add:
+        halt                            ; 1, add+0
+
+      """
+  })
+}
+
 test "input that can't be read exits with 2, and a program that can't be saved with 3"
     with scenarios {
   with_tool(() => {

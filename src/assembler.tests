@@ -31,6 +31,33 @@ test "a listing assembles to a program with the same listing" (code: List<Instru
   expect assemble(listing).listing() == listing
 }
 
+// Names that source can have and names that it can't, with little between them.
+const stems = ["", "f", "r", "R", "r0", "r1", "add", "input", "output", "print", "Print"]
+const endings = ["", "", "", "0", "5", "6", "_0", "005", "99999999999999999999", "é"]
+
+fn expect_read_only_if_listable(written: Program) {
+  listing = written.listing()
+  assembled: Program? = assemble(listing) catch _ { none }
+  decoded: Program? = program.decode(written.encode()) catch _ { none }
+  expect decoded == if assembled is none { none } else { written }
+  if assembled is some(again) { expect again.listing() == listing }
+}
+
+test "a byte program is read just if its listing assembles, whatever its routine's name" {
+  name = "{stems[each(0..stems.size)]}{endings[each(0..endings.size)]}"
+  expect_read_only_if_listable(Program { routines: [Routine { name }] })
+}
+
+test "a byte program is read just if its listing assembles, whatever its routines" (
+  parts: List<(u8, u8, List<Instruction>)>,
+) {
+  routines = parts.map(((stem, ending, code)) => {
+    Routine { name: "{stems[stem % stems.size]}{endings[ending % endings.size]}", code }
+  })
+
+  expect_read_only_if_listable(Program { routines })
+}
+
 fn mistake_in(source: Str) -> Text {
   _ = assemble(source) catch e { return "{e.line_number}: {e.message}" }
   "none"

@@ -72,8 +72,17 @@ pub Damaged is Shown {
   }
 }
 
+spec fn have_own_names(routines: [Routine]) -> Bool {
+  every later in 0..routines.size {
+    every earlier in 0..later { routines[earlier].name != routines[later].name }
+  }
+}
+
 pub fn decode(bytes: [u8]) -> Program fails Damaged {
   claim never panics
+
+  // No two routines share a name, so each row of a report has its own.
+  claim if succeeds { have_own_names(result.routines) }
 
   if not bytes.starts_with(magic) { fail :not_a_program }
   var reader = cursor.new(bytes), routines = List<Routine>()

@@ -18,6 +18,7 @@
 12. The warm-up's instructions and cycles, added to those of the routines' `(all)` row, are exactly those of the same run without `--warm-up`.
 13. No review raises the reach of a load that has overflowed, and drops alone never pause a load.
 14. The output and the report depend on the input's bytes, never on when they arrive or in what pieces.
+15. Whatever `list` prints, `assemble` accepts.
 
 ## Other rules that a user would notice
 - A guess is harmful if it's still unused and taking up room in a cache set when the program misses a line of that set that it would have hit with no guessing. A wrong guess that only delays a real request on the bus is unused, and the delay is reported in cycles.
@@ -46,7 +47,6 @@
 - It charges a crowded-out miss's whole stall to the load whose guess the miss makes harmful, or else to that of the set's oldest guessed line that's still unused. That holds even if a guess is bringing the line back, or the miss also waits for the bus.
 - `--reach-for NAME=N` stands in for `--reach` at a load, or at every load of a routine. A load's own name wins, in either order.
 - NAME has to be spelled as the report has it, so `scan+05` matches nothing. A NAME is refused if it's given twice, even with the same N. A routine's name is accepted even if all its loads have their own.
-- If a byte program repeats a routine's name, a NAME covers every load that it fits, and `--blame` keeps their rows apart.
 - A warm-up of C cycles is cycles 0 to C - 1. A guess that's issued or dropped, or a back-off, is counted if it happens in cycle C or later, even if the guess was queued in the warm-up.
 - A guess from the warm-up still counts in its load's review. What it saves or costs a later access is reported, and `--blame` charges it to its load, which may show no guess issued.
 - A run has ended within the warm-up if no instruction finishes after it, whether it halts, faults or is stopped. Then the guesses that are left aren't counted either.
@@ -56,5 +56,6 @@
 - `--input` may be endless. It's read only when the program needs a byte, up to 64 KB at a time. If a read fails, the run ends there with exit code 2 and no report, so a run that never reads doesn't notice. An `--input` that can't be opened, or names a folder, is refused before the run.
 - `halt` counts as an instruction. If it's the last one that `--max-steps` allows, the program has halted, and wasn't stopped.
 - `run` and `list` read a file as source if its name ends in `.asm`, and otherwise as a byte program.
-- A byte program from elsewhere may repeat a routine's name, or use one such as `r1` or `print`. It runs, but its listing won't assemble.
+- A byte program is refused if a routine's name is an earlier routine's, a device's or a register's, even one that's spelled as `r01`. The message gives the first such name, unless the file is damaged before that routine ends. `r16` and `add` are allowed.
+- A byte program that's cut between two routines is accepted, as a shorter program.
 - A constant can only use names that are defined above it.

@@ -163,7 +163,7 @@ These rules are proved for any run in which the emulator itself doesn't crash. T
 | The warm-up has exactly `--warm-up` instructions. A run with no more than that is all warm-up, and counts no miss, guess, back-off or charge. Ending a warm-up doesn't change the processor or the cycles so far. | That a warm-up changes no output, cached line, later stall, event, reach or pattern. Also whether a guess or a back-off falls in the warm-up or after it. |
 | A run takes at most `--max-steps` instructions, and exactly that many if it's stopped. Its hardware is built with the values of `--sets`, `--ways`, `--latency`, `--interval`, `--queue` and `--fixed`. | Reading the command line, and the defaults. |
 
-It's also proved that no file can crash the reader of byte programs.
+It's also proved that no file can crash the reader of byte programs, and that it never accepts two routines with one name. That it accepts just the programs whose listings assemble is only tested.
 
 Nothing is proved of the trace, the patterns that loads learn or the assembler. Besides examples, the tests use plain versions that call none of the emulator's code:
 - Random code runs on a plain processor, a step at a time.

@@ -1,5 +1,5 @@
 // Turns source text into a program. README.md describes the source.
-import ./instructions { Form, Instruction, Opcode, Register }
+import ./instructions { Form, Instruction, Opcode, Register, parse_register }
 import ./memory_map
 import ./program { Program, Routine }
 
@@ -17,11 +17,7 @@ type Assembler {
   routines: List<Routine> = [],
   statements: List<Statement> = [],
   // Constants and labels. A local label is kept under its routine's name, as "sum.loop".
-  symbols: Map<Text, u32> = Map.of_pairs([
-    ("input", memory_map.input_device),
-    ("output", memory_map.output_device),
-    ("print", memory_map.print_device),
-  ]),
+  symbols: Map<Text, u32> = memory_map.devices,
 }
 
 pub fn assemble(source: Str) -> Program fails Mistake {
@@ -133,11 +129,6 @@ fn Assembler.instruction(self, text: Str, scope: Str) -> Instruction {
 
 fn inside_brackets(operand: Str) -> Str {
   operand.strip_prefix("[")?.strip_suffix("]") else refuse("an address goes in [brackets]")
-}
-
-fn parse_register(word: Str) -> Register? {
-  digits = try word.strip_prefix("r")
-  Register.of(try digits.parse_digits(10))
 }
 
 fn register(word: Str) -> Register {

@@ -5,6 +5,11 @@ pub const register_count = 16
 // Register 0 always reads as zero, so an operand that doesn't need a register names that one.
 pub type Register = u8 where it < register_count
 
+pub fn parse_register(word: Str) -> Register? {
+  digits = try word.strip_prefix("r")
+  Register.of(try digits.parse_digits(10))
+}
+
 // Which operands an instruction has. A value is c + number, and an address is b + c + number.
 pub type Form =
   | bare        // halt

@@ -7,6 +7,10 @@ pub const input_device = 0x100_0000   // A load takes the next byte of input, or
 pub const output_device = 0x100_0004  // A store writes one byte.
 pub const print_device = 0x100_0008   // A store writes a number and a newline.
 
+// By the names that source has for them.
+pub const devices: Map<Text, u32> =
+  Map.of_pairs([("input", input_device), ("output", output_device), ("print", print_device)])
+
 pub type RamAddress = Int where 0 <= it < ram_size
 
 pub const line_size = 64

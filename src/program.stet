@@ -1,13 +1,14 @@
 // A program, and the bytes that it's stored as. Those are "FTCH", and then for each routine:
 //
 //   4 bytes        the size of its name, little-endian
-//   the name       ASCII letters, digits and underscores
+//   the name       ASCII letters, digits and underscores, and one that source could give it
 //   4 bytes        how many instructions it has
 //   8 bytes each   the opcode, registers a, b and c, and a 32-bit number
 //
 // Instructions are numbered from 0 through the whole program, which starts at the first.
 import cursor
 import ./instructions { Instruction }
+import ./memory_map
 
 const magic = "FTCH"
 
@@ -58,15 +59,30 @@ pub fn Program.encode(self) -> List<u8> {
   bytes
 }
 
+// What already has a name, so that a routine can't.
+pub table Namesake | description: Str {
+  register         | "a register"
+  device           | "a device"
+  routine          | "an earlier one"
+}
+
 // The numbers are offsets in the file.
-pub type Damaged = not_a_program | truncated | bad_name(Int) | bad_instruction(Int)
+pub type Damaged =
+  | not_a_program
+  | truncated
+  | bad_name(Int)
+  | taken_name(Int, Text, Namesake)
+  | bad_instruction(Int)
 
 pub Damaged is Shown {
-  fn text(self) -> LogLine {
+  fn text(self) -> Text {
     match self {
       :not_a_program => "it isn't a byte program, since it doesn't begin with FTCH"
       :truncated => "it ends in the middle of a routine"
       :bad_name(offset) => "the routine at byte {offset} has an invalid name"
+      :taken_name(offset, name, namesake) => {
+        "the routine at byte {offset} is named '{name}', as {namesake.description} is"
+      }
       :bad_instruction(offset) => "the instruction at byte {offset} has no such opcode or register"
     }
   }
@@ -85,15 +101,32 @@ pub fn decode(bytes: [u8]) -> Program fails Damaged {
   claim if succeeds { have_own_names(result.routines) }
 
   if not bytes.starts_with(magic) { fail :not_a_program }
-  var reader = cursor.new(bytes), routines = List<Routine>()
+  var reader = cursor.new(bytes), routines = List<Routine>(), names = Set<Text>()
   {
     _ = reader.bytes(magic.size)
-    while not reader.is_at_end() { routines.push(read_routine(edit reader)) }
+    while not reader.is_at_end() {
+      invariant have_own_names(routines) and every earlier in routines { names.has(earlier.name) }
+
+      start = reader.position()
+      routine = read_routine(edit reader)
+      if namesake_of(routine.name, names) is some(namesake) {
+        fail Damaged.taken_name(start, routine.name, namesake)
+      }
+
+      names.add(routine.name)
+      routines.push(routine)
+    }
   } catch cursor.Error(_) {
     fail :truncated
   }
 
   Program { routines }
+}
+
+fn namesake_of(name: Str, earlier_names: Set<Text>) -> Namesake? {
+  if instructions.parse_register(name) is not none { return :register }
+  if memory_map.devices.has(name) { return :device }
+  if earlier_names.has(name) { :routine } else { none }
 }
 
 fn read_routine(edit reader: cursor.Cursor) -> Routine {

@@ -1,5 +1,4 @@
 import ./assembler
-import ./program { Program }
 
 // Its sites are scan+0, scan+2, scan+3, scan_2+0 and save+0.
 const source = """
@@ -16,12 +15,10 @@ const source = """
     store r1, [0]
   """
 
-fn limits_in(loaded: Program, options: Str) -> List<(Size, Reach)> {
+fn limits(options: Str) -> List<(Size, Reach)> {
   by_name = parse(options.words().map(word => "{word}"))
-  resolve(by_name, loaded.site_names()).map((site, limit) => (site, limit))
+  resolve(by_name, assembler.assemble(source).site_names()).map((site, limit) => (site, limit))
 }
-
-fn limits(options: Str) -> List<(Size, Reach)> { limits_in(assembler.assemble(source), options) }
 
 test limits {
   ""                           => []
@@ -52,10 +49,4 @@ test "a limit has to be a number from 0 to 262144" {
     name: "scan",
     problem: "needs =N after it, with N from 0 to 262144",
   }
-}
-
-test "a name that a byte program repeats covers every load that it fits" {
-  routines = assembler.assemble(source).routines
-  twice = Program { routines: routines + routines }
-  expect limits_in(twice, "scan_2=1 scan+0=2") == [(0, 2), (3, 1), (5, 2), (8, 1)]
 }

@@ -52,6 +52,13 @@ expect_balanced out 100000
 "$PROGRAM" assemble listed.asm -o listed.bin
 cmp many_loads.bin listed.bin
 
+# Each of 200,000 routines' names is checked against those before it.
+awk 'BEGIN { for (n = 0; n < 200000; n++) print "f" n ": halt" }' > many_routines.asm
+"$PROGRAM" assemble many_routines.asm -o many_routines.bin
+timeout 20 "$PROGRAM" list many_routines.bin > listed.asm
+"$PROGRAM" assemble listed.asm -o listed.bin
+cmp many_routines.bin listed.bin
+
 # Skips 40,000 bytes of input at one for each instruction, and then echoes the next 50,000. Nearly
 # all of the 100 MB that it's offered has to be left in the pipe, and so not held in memory.
 awk 'BEGIN {

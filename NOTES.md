@@ -41,7 +41,7 @@
 - One harmful guess can cost several misses, and it stays in the cache.
 - After a review raises a load's reach to N, its next N outcomes are left out of its review. Until they've all come, a full queue doesn't make it overflow.
 - An overflow in the warm-up counts at the load's next review, even if that comes after the warm-up.
-- A pause lasts for 256 runs of the load, and doubles with each pause up to 16,384, until a review doesn't back off. The load starts again with a reach of 1.
+- A pause lasts for 256 of the load's reads of RAM, and doubles with each pause up to 16,384, until a review doesn't back off. The load starts again with a reach of 1.
 - Guesses that are left when the run ends don't change any reach.
 - `--blame` charges saved cycles to the load whose guess brought or is bringing the line, even a harmful guess, and bus cycles to the load whose guess last started before the miss.
 - It charges a crowded-out miss's whole stall to the load whose guess the miss makes harmful, or else to that of the set's oldest guessed line that's still unused. That holds even if a guess is bringing the line back, or the miss also waits for the bus.

@@ -108,13 +108,15 @@ A second cache that never guesses runs beside the real one, and gives the *no gu
 - **The cache** has `--sets` (64) sets of `--ways` (4) lines of 64 bytes, and evicts the least recently used.
 - **The bus** starts at most one line every `--interval` (10) cycles, which arrives `--latency` (100) cycles later. Up to `--queue` (16) guesses wait for it in order, behind any real request.
 - **Learning.** Each load remembers the last 16 differences between its addresses. Once a run of 1 to 16 differences has come twice in a row, the load follows it ahead, and guesses the lines that it crosses, until the pattern breaks.
-- **Reach** is how many lines ahead a load guesses. Its limit is `--reach` (16), or the load's `--reach-for`. It starts at 2, or at the limit if that's lower, and is reviewed after every 16 outcomes. It's halved if 4 were harmful or fewer than 8 were used. If not, but the load has overflowed, it's halved too, unless it's 1, where it stays. Either halving is a *back-off*. Otherwise it's doubled, up to the limit, if 12 were used and more were late than harmful. At 0 the load pauses, and later tries again unless its limit is 0. A used guess is left out of the review if its line would have been a hit with no guessing, since it only brought back what guesses had pushed out.
+- **Reach** is how many lines ahead a load guesses. Its limit is `--reach` (16), or the load's `--reach-for`. It starts at 2, or at the limit if that's lower, and is reviewed after every 16 outcomes. It's halved if 4 were harmful or fewer than 8 were used. If not, but the load has overflowed, it's halved too, unless it's 1, where it stays. Either halving is a *back-off*. Otherwise it's doubled, up to the limit, if 12 were used and more were late than harmful. At 0 the load pauses for a number of its reads of RAM, and then tries again unless its limit is 0. Reads of `input` don't count. A used guess is left out of the review if its line would have been a hit with no guessing, since it only brought back what guesses had pushed out.
 - **Overflow.** A load has overflowed if one of its guesses was dropped because the queue was full, since its last review or the run's start. A drop isn't an outcome, so it brings no review any sooner.
 
 ### The limits of backing off
 A load can go on costing more than it saves, in two ways. `--blame` shows both, and `--reach-for` stops them.
-- **A review counts guesses and not cycles.** Up to 3 harmful guesses in 16 pass, though each can cost a miss for every way of its set, and a paused load does harm again each time that it retries. 2,000 passes over a 16 KiB array, a line at a time, lose 9% by default, and 655% with `--sets 1 --ways 256`.
+- **A review counts guesses and not cycles.** Up to 3 harmful guesses in 16 pass, though each can cost a miss for every way of its set, and a paused load does harm again each time that it retries. 2,000 passes over a 16 KiB array, a line at a time, lose 9% by default, and 655% with `--sets 1 --ways 256`. A loss can be large on the default hardware too: examples/lasting_loss.asm still loses 41% in its second ten million instructions.
 - **A wrong guess isn't counted until it's evicted or does harm.** So in a large cache, a load can waste a slow bus and never back off.
+
+A load can also know its pattern, hardly guess and always miss. **A line that's cached when a load looks ahead isn't tried again,** even if it's evicted before the load gets there. Then the load has no outcomes, so its reach never adapts, but a lower limit can help. In 2,000,000 instructions, the first load of examples/evicted_later.asm issues 83 guesses, misses 285,687 times and gains next to nothing. The same run gains 80% with `--reach 4`.
 
 ## Writing programs
 There are 16 registers of 32 bits. `r0` is always 0, and `call` leaves its return address in `r15`. Arithmetic is unsigned, and wraps.
@@ -139,7 +141,7 @@ Code is kept apart from the 16 MiB of RAM, which starts as zeros. Three uncached
 
 A run only waits for input at a load of `input` that has no byte to take. All its output is printed by then, so a program can prompt. It goes on once a byte comes, or the input ends.
 
-With the default hardware it runs about 75 to 500 million instructions a second. Ways and lines in flight are searched one by one, so thousands of either make it much slower: reading all of RAM takes seconds with 4,096 ways, and minutes with 262,144. A long queue doesn't slow it. `--blame` takes about 500 bytes for each row of its table.
+Its speed depends on how often loads miss and guess. With the default hardware, a loop with no loads runs about 500 million instructions a second, one that reads a new line from each of four arrays about 20 million, and one with thirty such loads about 12 million. Ways and lines in flight are searched one by one, so thousands of either make it much slower: reading all of RAM takes seconds with 4,096 ways, and minutes with 262,144. A long queue doesn't slow it. `--blame` takes about 500 bytes for each row of its table, and `--trace` holds about 300 bytes for each event until the run ends.
 
 ## What's proved, and what's tested
 These rules are proved for any run in which the emulator itself doesn't crash. The proofs are about the counts that the emulator keeps. Adding them up by routine or by load, and printing them, are only tested.
@@ -154,7 +156,7 @@ These rules are proved for any run in which the emulator itself doesn't crash. T
 | When the run ends, each load's four outcomes add up to the guesses that it issued after any warm-up. A guess stays with the load that it was queued for. | That it's queued for the right load, which outcome it gets, and that a guess from the warm-up gets one. |
 | An outcome changes a reach only at a review, by the rule under "The memory unit". A reach never passes its limit, and never changes with `--fixed`. | That the load's outcomes reach its review, which of them are left out, and that its guesses keep within its reach. |
 | Once an overflow is noted for a load, its next review doesn't raise its reach. A load only pauses at a review in which 4 guesses were harmful or fewer than 8 were used, and so never for drops alone. | That a full queue, and no other drop, is noted as an overflow. |
-| Without `--fixed`, a load whose reviews see only harmful guesses ends up paused. Unless its limit is 0, it tries again with a reach of 1 once it has run at most 16,384 more times. | That each run of the load is counted, and each pause's length. |
+| Without `--fixed`, a load whose reviews see only harmful guesses ends up paused. Unless its limit is 0, it tries again with a reach of 1 after at most 16,384 more of its reads of RAM. | That each such read is counted, and no read of `input`, and each pause's length. |
 | An access's *no guesses* stall depends only on the cache's shape, the latency and the lines that the program has used. With `--reach 0` and no `--reach-for` above 0, that's its real stall. | Which lines a cache holds, the counts of misses, and the split into saved, crowding and bus. |
 | What `--blame` charges for an access adds up to exactly that access's saved, crowding and bus. That there's a load to charge isn't proved, but is checked at every charge. | Which load is charged, and that `--blame` changes nothing else. |
 | A load whose limit is 0 issues no guess, and is charged nothing. | That it still learns, and uses other loads' guesses. |
@@ -174,6 +176,6 @@ Those last two are also run with a warm-up, which the plain versions only strike
 
 Backing off isn't proved to make guessing pay. It's tested, on random loops over data that fits in the cache, that a load which gains nothing soon pauses if it keeps wasting guesses.
 
-Two reports are also worked by hand, six come from the request for `--blame` and `--reach-for` and seven from that for `--warm-up`, and the samples on this page are compared with the tool's output.
+Two reports are also worked by hand, six come from the request for `--blame` and `--reach-for`, seven from that for `--warm-up` and five from that about the queue, and the samples on this page are compared with the tool's output.
 
 Indexes and counters in the rest of the program are checked as it runs, and a failed check ends it with exit code 101.

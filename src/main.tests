@@ -1004,6 +1004,20 @@ test "a back-off in the warm-up isn't counted, but the reach stays halved" with 
   })
 }
 
+test "a pause counts a load's reads of RAM, and not its reads of input" with scenarios {
+  (address, reach) = each(("0", "1"), ("input", "0"))
+
+  // The records pause the load, which then reads one address 300 times.
+  source = records_source.replace("set r6, 12", "set r6, 20").replace("load r4, [r2]", "call get")
+  ending =
+    "set r2, {address}\nset r6, 300\n.again: call get\nsub r6, r6, 1\nbne r6, r0, .again\nhalt"
+  with_tool(() => {
+    write_file("a.asm", "{source.replace("halt", ending)}\nget: load r4, [r2]\nret")
+    load = table_in(run_command("run a.asm --sets 1 --ways 2 --reach 1"), "Guesses made")[0]
+    expect load[7] == reach and load[8] == "1"
+  })
+}
+
 // Together, these loads can guess further ahead than the queue has room for.
 const four_arrays_source = """
   main:

@@ -7,7 +7,7 @@ pub type Reach = Int where 0 <= it <= line_count
 const starting_reach = 2
 const outcomes_per_review = 16
 
-// A pause is counted in runs of the load, and doubles each time until its guesses do well.
+// A pause is counted in the load's reads of RAM, and doubles each time until its guesses do well.
 const shortest_pause = 256
 const longest_pause = 16_384
 
@@ -61,7 +61,7 @@ pub fn Throttle.new(max_reach: Reach, is_fixed: Bool) -> Throttle {
   Throttle { max_reach, is_fixed, reach }
 }
 
-// Counts one run of the load. A paused load gets no outcomes, so only time can start it again.
+// Counts one read of RAM. A paused load gets no outcomes, so only time can start it again.
 // Returns the new reach, if it has changed.
 pub fn Throttle.count_run(edit self) -> Reach? {
   claim @pause_left == max(old @pause_left - 1, 0)

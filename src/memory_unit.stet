@@ -254,6 +254,7 @@ pub fn MemoryUnit.finish(edit self, now: Int) {
 
   @catch_up(now)
   for guess in @bus.take_waiting_guesses() {
+    // A guess that's still waiting was never issued, so it needs no outcome.
     invariant @is_balanced()
 
     @ledger.drop(guess)

@@ -1,7 +1,7 @@
 // A program, and the bytes that it's stored as. Those are "FTCH", and then for each routine:
 //
 //   4 bytes        the size of its name, little-endian
-//   the name       ASCII letters, digits and underscores, and one that source could give it
+//   the name       ASCII letters, digits and underscores, but not a register, a device or a repeat
 //   4 bytes        how many instructions it has
 //   8 bytes each   the opcode, registers a, b and c, and a 32-bit number
 //

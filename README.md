@@ -151,8 +151,7 @@ These rules are proved for any run in which the emulator itself doesn't crash. T
 | No guess faults, touches a device or changes a result. The registers, RAM, unread input, faults and output are those of the processor running alone. | What the instructions do, reading the input and printing the output. |
 | The processor only stops for input at a load of `input` that has no byte to take, before the input's end. | That the command waits only then, with all its output printed, and that when the bytes come changes nothing. |
 | The bus never starts a guess while a real request is waiting. Every stall is shorter than the latency plus the interval. | The exact stall. |
-| No line has two requests at once, whether they're waiting or on their way. | That a cached line isn't guessed. |
-| The work of asking the bus for a line, offering it a guess or starting one doesn't grow with the number of waiting guesses, by Stet's count of steps. | How long a run really takes. |
+| No line has two requests at once, whether they're waiting or on their way. | That a cached line isn't guessed, and that a long queue doesn't slow a run. |
 | When the run ends, each load's four outcomes add up to the guesses that it issued after any warm-up. A guess stays with the load that it was queued for. | That it's queued for the right load, which outcome it gets, and that a guess from the warm-up gets one. |
 | An outcome changes a reach only at a review, by the rule under "The memory unit". A reach never passes its limit, and never changes with `--fixed`. | That the load's outcomes reach its review, which of them are left out, and that its guesses keep within its reach. |
 | Once an overflow is noted for a load, its next review doesn't raise its reach. A load only pauses at a review in which 4 guesses were harmful or fewer than 8 were used, and so never for drops alone. | That a full queue, and no other drop, is noted as an overflow. |

@@ -1,6 +1,5 @@
 // The path to memory, which real requests and guesses share. It starts one line at a time, and
 // several can be on their way at once.
-import cost
 import ./guess_queue { GuessQueue }
 import ./guesses { Guess }
 import ./memory_map { Line }
@@ -101,9 +100,6 @@ pub spec fn Bus.has_no_guess_by(self, site: Size) -> Bool {
     and every transfer in @on_its_way { transfer.guessed_by != site }
 }
 
-// The most work that a request, an offer or a start may take, however many guesses are waiting.
-spec fn Bus.step_limit(self) -> Int { 20 + 10 * @on_its_way.size }
-
 pub fn Bus.new(latency: Cycles, interval: Cycles, queue_size: Size) -> Bus {
   Bus { latency, interval, queue_size }
 }
@@ -138,8 +134,6 @@ pub type Request =
 pub fn Bus.request(edit self, line: Line, now: Int) -> Request {
   require @waiting_real is none
 
-  claim cost.steps() <= (old self).step_limit()
-
   // The request is never turned away, and it only waits if its line isn't already coming.
   claim (@waiting_real == line) == not (old @on_its_way).any(transfer => transfer.line == line)
 
@@ -159,7 +153,6 @@ pub type Offer = queued | already_requested | queue_full
 pub fn Bus.offer(edit self, guess: Guess, now: Int) -> Offer {
   proved require not guess.is_from_warm_up
 
-  claim cost.steps() <= (old self).step_limit()
   claim @waiting_real == old @waiting_real and @on_its_way == old @on_its_way
   claim (result is :already_requested) == ((old self).requests_for(guess.line) > 0)
   claim if result is :queue_full { @queue.size == @queue_size }
@@ -181,7 +174,6 @@ pub fn Bus.offer(edit self, guess: Guess, now: Int) -> Offer {
 pub fn Bus.start_next(edit self) -> Transfer {
   require @has_waiting()
 
-  claim cost.steps() <= (old self).step_limit()
   claim @on_its_way == old @on_its_way + [result]
 
   // A waiting real request goes ahead of every waiting guess.

@@ -240,6 +240,11 @@ pub fn MemoryUnit.end_warm_up(edit self, now: Int) {
   @bus.end_warm_up()
   @cache.end_warm_up()
   @ledger.end_warm_up()
+
+  // The counts balance again, since no guess from the warm-up is open in them.
+  prove every site: Int { @bus.open_guesses(site) == 0 }
+  prove every site: Int { @cache.open_guesses(site) == 0 }
+  prove every site: Int { @ledger.open_guesses(site) == 0 }
   for edit site in @sites { site.costs = Costs {} }
   if @blame is not none { @blame = Blame(@sites.size) }
 }

@@ -1,8 +1,5 @@
 # Notes
 
-## Open questions about the spec
-- Should a load keep a long reach while many of its guesses go unused? It can, since so many outcomes are left out after a rise. The loop in REVIEWS.md's question 7 leaves 39% unused with `--reach 256 --queue 256`.
-
 ## Rules that must always hold
 1. A guess never faults or touches a device.
 2. Guessing never changes a program's result.

@@ -116,6 +116,8 @@ A load can go on costing more than it saves, in two ways. `--blame` shows both, 
 - **A review counts guesses and not cycles.** Up to 3 harmful guesses in 16 pass, though each can cost a miss for every way of its set, and a paused load does harm again each time that it retries. 2,000 passes over a 16 KiB array, a line at a time, lose 9% by default, and 655% with `--sets 1 --ways 256`. A loss can be large on the default hardware too: examples/lasting_loss.asm still loses 41% in its second ten million instructions.
 - **A wrong guess isn't counted until it's evicted or does harm.** So in a large cache, a load can waste a slow bus and never back off.
 
+**A load may keep a long reach while many of its guesses go unused,** since so many outcomes are left out of its review after a rise. In 2,000,000 instructions with `--reach 256 --queue 256`, examples/long_reach.asm leaves 39% of its guesses unused, and ends with a reach of 128.
+
 A load can also know its pattern, hardly guess and always miss. **A line that's cached when a load looks ahead isn't tried again,** even if it's evicted before the load gets there. Then the load has no outcomes, so its reach never adapts, but a lower limit can help. In 2,000,000 instructions, the first load of examples/evicted_later.asm issues 83 guesses, misses 285,687 times and gains next to nothing. The same run gains 80% with `--reach 4`.
 
 ## Writing programs

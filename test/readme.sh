@@ -17,3 +17,9 @@ expect_change -80.0% 'gains 80% with `--reach 4`' evicted_later.asm --max-steps 
 expect_change -0.0% 'issues 83 guesses, misses 285,687 times' evicted_later.asm --max-steps 2000000
 grep -q '^main+0  *83 ' out
 grep -q '^main+0  *load .* 285,715  *285,687 ' out
+
+expect_change -84.6% 'leaves 39% of its guesses unused, and ends with a reach of 128' \
+  long_reach.asm --max-steps 2000000 --reach 256 --queue 256
+tr -d , < out | awk '
+  /^load +issued / { getline; issued = $2; unused = $5; reach = $8 }
+  END { exit sprintf("%.0f", 100 * unused / issued) != "39" || reach != 128 }'

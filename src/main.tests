@@ -1,6 +1,9 @@
 // These tests run the real main on a simulated machine.
 import random
 import server/scenarios { CommandResult, read_file_bytes, run_command, start_command, write_file }
+import ./command/printed {
+  Row, cells_of, expect_all_charged, number_in, row_of, rows_of, text_before, text_of, total_row,
+}
 import ./model { Settings }
 import ./plain_processor { Routine }
 import ./plain_run
@@ -155,7 +158,7 @@ const echo_source = """
 // What a successful run printed before its report.
 fn output_of(ended: CommandResult) -> Text {
   expect ended.exit_code == 0 and ended.stderr == ""
-  ended.stdout.cut_text("Cycles in each routine").0
+  text_before(ended, :routines)
 }
 
 test "a program reads a file, standard input or nothing" with scenarios {
@@ -239,13 +242,8 @@ test "a program that doesn't halt exits with 1, and says where it was" with scen
     write_file("a.asm", source)
     ended = run_command("run a.asm --max-steps 20000")
     expect ended.exit_code == 1 and ended.stderr == "fetchahead: {message}\n"
-    expect ended.stdout.contains("Guesses made by each load")
+    expect text_of(ended, :loads) is not none
   })
-}
-
-// The cells of the report's row for the whole program.
-fn total_row(ended: CommandResult) -> List<Text> {
-  cells_of(ended.stdout.lines().first_where(line => line.starts_with("(all)")) else "")
 }
 
 test "--max-steps stops after exactly that many instructions" with scenarios {
@@ -254,8 +252,8 @@ test "--max-steps stops after exactly that many instructions" with scenarios {
   with_tool(() => {
     write_file("a.asm", "f: set r1, 46\nstore r1, [output]\njump f")
     ended = run_command("run a.asm --max-steps {steps}")
-    expect total_row(ended)[1] == steps.with_commas()
-    expect ended.stdout.cut_text("Cycles").0.trim() == ".".repeat((steps + 1) / 3)
+    expect total_row(ended).cell("instructions") == steps.with_commas()
+    expect text_before(ended, :routines).trim() == ".".repeat((steps + 1) / 3)
     expect ended.stderr == "fetchahead: stopped at f+{steps % 3} by --max-steps\n"
     expect ended.exit_code == 1
   })
@@ -274,7 +272,7 @@ test "the last step that --max-steps allows may halt or fault, but the next may 
     write_file("a.asm", "f: set r1, 1\n{last}")
     ended = run_command("run a.asm --max-steps {steps}")
     expect ended.exit_code == exit_code and ended.stderr == stderr
-    expect total_row(ended)[1] == counted
+    expect total_row(ended).cell("instructions") == counted
   })
 }
 
@@ -321,7 +319,8 @@ test "a trace lists a stretch of events" with scenarios {
   with_tool(() => {
     write_file("a.asm", stream_source)
     ended = run_command("run a.asm --reach 1 --trace 8 --trace-from 310")
-    expect ended.stdout.cut_text("Events\n").1 == """
+    expect ended.stdout.strip_prefix(text_before(ended, :events)) == """
+      Events
       cycle  line      access    event
         310  0x000080  stream+0  miss
         310  0x0000c0  stream+0  guess waits for the bus
@@ -1013,8 +1012,8 @@ test "a pause counts a load's reads of RAM, and not its reads of input" with sce
     "set r2, {address}\nset r6, 300\n.again: call get\nsub r6, r6, 1\nbne r6, r0, .again\nhalt"
   with_tool(() => {
     write_file("a.asm", "{source.replace("halt", ending)}\nget: load r4, [r2]\nret")
-    load = table_in(run_command("run a.asm --sets 1 --ways 2 --reach 1"), "Guesses made")[0]
-    expect load[7] == reach and load[8] == "1"
+    load = row_of(run_command("run a.asm --sets 1 --ways 2 --reach 1"), :loads, "get+0")
+    expect load.cell("reach") == reach and load.cell("back-offs") == "1"
   })
 }
 
@@ -1142,13 +1141,17 @@ const readme: [u8] = embed "../README.md"
 const two_routines: [u8] = embed "../examples/two_routines.asm"
 const hot_loop: [u8] = embed "../examples/hot_loop.asm"
 
+// The text as README.md shows it, in an indented block.
+fn as_sample(text: Str) -> Text {
+  text.trim_end().lines().map(line => if line.is_empty() { "\n" } else { "    {line}\n" }).join("")
+}
+
 test "the report that README.md shows is the one that's printed" with scenarios {
   set_time_limit(120s)
   with_tool(() => {
     write_file("a.asm", two_routines)
-    beginning = run_command("run a.asm").stdout.cut_text("\nMisses,").0
-    indented = beginning.lines().map(line => if line.is_empty() { "\n" } else { "    {line}\n" })
-    expect beginning.contains("look_up+17") and readme.contains(indented.join(""))
+    beginning = text_before(run_command("run a.asm"), :accesses)
+    expect beginning.contains("look_up+17") and readme.contains(as_sample(beginning))
   })
 }
 
@@ -1160,10 +1163,10 @@ test "README.md's walk through --blame shows what's printed" with scenarios {
   )
   with_tool(() => {
     write_file("a.asm", two_routines)
-    parts = run_command("run a.asm {options}").stdout.split_text("\n\n").map(part => "{part}")
-    indented = parts[4].lines().map(line => "    {line}\n").join("")
-    expect readme.contains("two_routines.asm {options}\n\n{indented}\n")
-    expect body_of(parts[1])[3].last() == "+{change}"
+    ended = run_command("run a.asm {options}")
+    charges = text_of(ended, :charges) else panic("it was asked for")
+    expect readme.contains("two_routines.asm {options}\n\n{as_sample(charges)}\n")
+    expect row_of(ended, :routines, "look_up").cell("change") == "+{change}"
     expect readme.contains("`look_up` loses {change}")
   })
 }
@@ -1171,12 +1174,11 @@ test "README.md's walk through --blame shows what's printed" with scenarios {
 test "README.md's hot loop gains in all, and loses after its first pass" with scenarios {
   with_tool(() => {
     write_file("a.asm", hot_loop)
-    expect total_row(run_command("run a.asm")).last() == "-62.8%"
+    expect total_row(run_command("run a.asm")).cell("change") == "-62.8%"
     expect readme.contains("a gain of 62.8%")
 
-    beginning = run_command("run a.asm --warm-up 773").stdout.cut_text("\nGuesses made").0
-    indented = beginning.lines().map(line => if line.is_empty() { "\n" } else { "    {line}\n" })
-    expect readme.contains("hot_loop.asm --warm-up 773\n\n{indented.join("")}\n")
+    beginning = text_before(run_command("run a.asm --warm-up 773"), :loads)
+    expect readme.contains("hot_loop.asm --warm-up 773\n\n{as_sample(beginning)}\n")
   })
 }
 
@@ -1195,10 +1197,10 @@ test "once one load stops guessing, another may take over its lines" with scenar
           halt
         """,
     )
-    ended = run_command("run a.asm --blame{options}")
-    charges = body_of(ended.stdout.cut_text("Whose").1 else "")
-    expect charges.map(row => "{row[0]} {row[1]}") == ["{guesser} (all)", "{guesser} f+1"]
-    expect number_in(charges[0][2]) > 10_000
+    charges = rows_of(run_command("run a.asm --blame{options}"), :charges)
+    expect charges.map(row => "{row.cell("load")} {row.cell("access")}")
+      == ["{guesser} (all)", "{guesser} f+1"]
+    expect charges[0].number("saved") > 10_000
   })
 }
 
@@ -1280,13 +1282,8 @@ fn random_options(
 // Most of these end partway through a random program, and some outlast it.
 fn random_warm_up(edit rng: random.Rng) -> Int { 1 + rng.below(pick(edit rng, [5, 500, 2500])) }
 
-// Columns are at least two spaces apart.
-fn cells_of(line: Str) -> List<Text> {
-  line.split_text("  ").filter(cell => not cell.is_empty()).map(cell => "{cell.trim()}")
-}
-
-// Runs a random program with random options, and returns the cells of its report.
-fn compare_with_plain_run(seed: Int, has_warm_up: Bool = false) -> List<List<Text>> {
+// Runs a random program with random options, and returns what it printed.
+fn compare_with_plain_run(seed: Int, has_warm_up: Bool = false) -> CommandResult {
   var rng = random.new(seed), command = "run a.asm --input -"
   routines = workloads.routines(edit rng)
   var options = random_options(edit rng, edit command, routines)
@@ -1297,15 +1294,12 @@ fn compare_with_plain_run(seed: Int, has_warm_up: Bool = false) -> List<List<Tex
 
   expected = plain_run.expected(routines, "!", options)
   write_file("a.asm", plain_processor.source_of(routines))
-  expect_same_run(run_command(command, input: "!"), expected, has_warm_up)
+  ended = run_command(command, input: "!")
+  expect_same_run(ended, expected, has_warm_up)
+  ended
 }
 
-// Returns the cells of the report.
-fn expect_same_run(
-  ended: CommandResult,
-  expected: plain_run.Expected,
-  has_warm_up: Bool,
-) -> List<List<Text>> {
+fn expect_same_run(ended: CommandResult, expected: plain_run.Expected, has_warm_up: Bool) {
   expect ended.exit_code == Int(expected.complaint is not none)
   expect ended.stderr == (expected.complaint.map(text => "fetchahead: {text}\n") else "")
 
@@ -1315,7 +1309,6 @@ fn expect_same_run(
   rows = "{beginning}{report else ""}".lines().map(cells_of)
   for at, row in expected.report { expect rows.get(at) == row }
   expect rows.size == expected.report.size
-  rows
 }
 
 test "all that a run prints matches a plain model, whatever the options" (seed: Int)
@@ -1362,8 +1355,19 @@ test "a run waits just when it has no byte to take, and the pieces change nothin
       stderr: process.stderr(),
     }
 
-    _ = expect_same_run(ended, plain_run.expected(routines, input, options), options.warm_up > 0)
+    expect_same_run(ended, plain_run.expected(routines, input, options), options.warm_up > 0)
   })
+}
+
+// No column of these rows is always 0, or always the same as another.
+fn expect_varied(rows: [Row]) {
+  headings = rows[0].headings
+  for at in 1..headings.size {
+    expect rows.any(row => row.cell(headings[at]) != "0")
+    for other in headings[..at] {
+      expect rows.any(row => row.cell(headings[at]) != row.cell(other))
+    }
+  }
 }
 
 // A column that was always 0 in those runs could be wrong unnoticed.
@@ -1371,23 +1375,25 @@ test "the compared runs have something in every column, and every kind of event"
   set_time_limit(120s)
   has_warm_up = each(false, true)
   with_tool(() => {
-    var rows = List<List<Text>>()
-    for seed in 0..30 { rows += compare_with_plain_run(seed, has_warm_up) }
+    var runs = List<CommandResult>()
+    for seed in 0..30 { runs.push(compare_with_plain_run(seed, has_warm_up)) }
 
-    routines = rows.filter(row => row.size == 8 and row[0].starts_with("walk") and row[7].has('%'))
-    loads = rows.filter(row => row.size == 10 and row[0].starts_with("walk"))
-    accesses = rows.filter(row => row.size == 8 and row[0].has('+'))
-    charges = rows.filter(row => row.size == 6 and row[0].starts_with("walk"))
-    for body in [routines, loads, accesses, charges] {
-      for column in 1..body[0].size {
-        expect body.any(row => row[column] != "0")
-        for other in 0..column { expect body.any(row => row[column] != row[other]) }
-      }
+    routines = runs
+      .flat_map(run => rows_of(run, :routines))
+      .filter(row => row.cell("routine").starts_with("walk"))
+    loads =
+      runs.flat_map(run => rows_of(run, :loads)).filter(row => row.cell("load").starts_with("walk"))
+    accesses = runs.flat_map(run => rows_of(run, :accesses))
+    charges =
+      runs.filter(run => text_of(run, :charges) is not none).flat_map(run => rows_of(run, :charges))
+    for rows in [routines, loads, accesses, charges] { expect_varied(rows) }
+
+    for sign in ["+", "-"] {
+      expect routines.any(row => row.cell("change").starts_with(sign))
+      expect charges.any(row => row.cell("net").starts_with(sign))
     }
 
-    expect routines.any(row => row[7].starts_with("+")) and routines.any(row => row[7].has('-'))
-    expect charges.any(row => row[5].starts_with("+")) and charges.any(row => row[5].has('-'))
-    expect loads.any(row => row[9].words().count() == 3)
+    expect loads.any(row => row.cell("pattern").words().count() == 3)
     events = [
       "miss",
       "miss, crowded out by guesses",
@@ -1403,22 +1409,9 @@ test "the compared runs have something in every column, and every kind of event"
       "reach becomes 0",
       "reach becomes 4",
     ]
-    for event in events { expect rows.any(row => row.last() == event) }
+    traces = runs.filter_map(run => text_of(run, :events)).join("")
+    for event in events { expect traces.contains("  {event}\n") }
   })
-}
-
-// The cells of a table's rows, below its title and headings.
-fn body_of(table_text: Str) -> List<List<Text>> { table_text.lines()[2..].map(cells_of) }
-
-fn number_in(cell: Str) -> Int { cell.replace(",", "").to_int() else panic("it's a number") }
-
-fn expect_all_charged(charges: [List<Text>], accesses: [List<Text>]) {
-  for access in accesses {
-    named = charges.filter(row => row[1] == access[0])
-    for column in 0..3 {
-      expect named.sum(row => number_in(row[2 + column])) == number_in(access[5 + column])
-    }
-  }
 }
 
 // This reads only what's printed, and so doesn't depend on the rules for whom to charge.
@@ -1435,22 +1428,26 @@ test "--blame only adds its table, which charges each cycle once and only to a l
     blamed = run_command("{command} --blame")
     expect blamed.exit_code == without.exit_code and blamed.stderr == without.stderr
 
-    var parts = blamed.stdout.split_text("\n\n").map(part => "{part}")
-    at = parts.find_where(part => part.starts_with("Whose")) else panic("there's no table")
-    charges = body_of(parts.remove(at))
-    expect parts.join("\n\n").trim_end() == without.stdout.trim_end()
-
-    expect_all_charged(charges, body_of(parts[at - 1]))
-
-    guessers = body_of(parts[at - 2]).filter(load => load[1] != "0").map(load => load[0])
-    expect charges.all(row => guessers.has(row[0]))
+    added = text_of(blamed, :charges) else panic("it was asked for")
+    accesses = text_of(without, :accesses) else panic("every report has it")
+    expect blamed.stdout == without.stdout.replace(accesses, "{accesses}\n{added}")
+    expect_all_charged(blamed)
+    for charge in rows_of(blamed, :charges) {
+      expect row_of(blamed, :loads, charge.cell("load")).number("issued") > 0
+    }
   })
 }
 
-// The rows of the table whose title begins with these words, if it was printed.
-fn table_in(ended: CommandResult, title: Str) -> List<List<Text>> {
-  rest = ended.stdout.cut_text(title).1 else return []
-  body_of(rest.cut_text("\n\n").0)
+fn final_reaches_and_patterns(ended: CommandResult) -> List<List<Text>> {
+  rows_of(ended, :loads).map(row => [row.cell("load"), row.cell("reach"), row.cell("pattern")])
+}
+
+fn expect_zeros(rows: [Row], except: [Str]) {
+  for row in rows {
+    for heading in row.headings {
+      if not except.has(heading) { expect row.cell(heading) == "0" }
+    }
+  }
 }
 
 // Runs a command with a warm-up and without. This reads only what's printed, and so doesn't depend
@@ -1459,31 +1456,34 @@ fn compare_with_whole_run(command: Str, warm_up: Int) {
   whole = run_command(command)
   warmed = run_command("{command} --warm-up {warm_up}")
   (output, some(report)) = warmed.stdout.cut_text("Warm-up: ") else panic("there's no such line")
-  expect output == whole.stdout.cut_text("Cycles in each routine").0
+  expect output == text_before(whole, :routines)
   expect warmed.exit_code == whole.exit_code and warmed.stderr == whole.stderr
-  expect table_in(warmed, "Events") == table_in(whole, "Events")
+  expect text_of(warmed, :events) == text_of(whole, :events)
+  expect final_reaches_and_patterns(warmed) == final_reaches_and_patterns(whole)
 
   line = report.cut('\n').0.words().list()
-  steps = number_in(total_row(whole)[1])
-  expect number_in(line[0]) == min(warm_up, steps)
-  expect number_in(line[0]) + number_in(total_row(warmed)[1]) == steps
-  expect number_in(line[2]) + number_in(total_row(warmed)[6]) == number_in(total_row(whole)[6])
+  [instructions, "instructions,", cycles, "cycles"] = line else panic("it has other words")
+  (rest, all) = (total_row(warmed), total_row(whole))
+  steps = all.number("instructions")
+  expect number_in(instructions) == min(warm_up, steps)
+  expect number_in(instructions) + rest.number("instructions") == steps
+  expect number_in(cycles) + rest.number("= cycles") == all.number("= cycles")
 
-  loads = table_in(warmed, "Guesses made")
-  expect loads.map(row => [row[0], row[7], row[9]])
-    == table_in(whole, "Guesses made").map(row => [row[0], row[7], row[9]])
+  loads = rows_of(warmed, :loads)
   for load in loads {
-    expect number_in(load[1]) == load[2..6].sum(cell => number_in(cell))
+    expect load.number("issued")
+      == ["timely", "late", "unused", "harmful"].sum(outcome => load.number(outcome))
   }
 
-  accesses = table_in(warmed, "Misses,")
-  charges = table_in(warmed, "Whose")
-  if command.contains("--blame") { expect_all_charged(charges, accesses) }
+  is_blamed = command.contains("--blame")
+  expect (text_of(warmed, :charges) is not none) == is_blamed
+  if is_blamed { expect_all_charged(warmed) }
   if warm_up < steps { return }
 
-  expect table_in(warmed, "Cycles in").all(row => row[1..7].all(cell => cell == "0"))
-  expect loads.all(row => row[1..7].all(cell => cell == "0") and row[8] == "0")
-  expect accesses.all(row => row[2..].all(cell => cell == "0")) and charges.is_empty()
+  expect_zeros(rows_of(warmed, :routines), except: ["routine", "change"])
+  expect_zeros(loads, except: ["load", "reach", "pattern"])
+  expect_zeros(rows_of(warmed, :accesses), except: ["access", "instruction"])
+  if is_blamed { expect rows_of(warmed, :charges).is_empty() }
 }
 
 test "a warm-up changes only what's reported, and adds up with the rest to the whole run" (

@@ -1006,12 +1006,37 @@ test "a back-off in the warm-up isn't counted, but the reach stays halved" with 
 test "a pause counts a load's reads of RAM, and not its reads of input" with scenarios {
   (address, reach) = each(("0", "1"), ("input", "0"))
 
-  // The records pause the load, which then reads one address 300 times.
-  source = records_source.replace("set r6, 12", "set r6, 20").replace("load r4, [r2]", "call get")
-  ending =
-    "set r2, {address}\nset r6, 300\n.again: call get\nsub r6, r6, 1\nbne r6, r0, .again\nhalt"
+  // The wrong guesses in 20 random records pause the load, which then reads one address 300 times.
+  source = """
+    main:
+      set r5, 1
+      set r6, 20
+    .record:
+      mul r5, r5, 1664525
+      add r5, r5, 1013904223
+      shr r2, r5, 14
+      and r2, r2, 0x3ff00
+      add r3, r2, 192
+    .field:
+      call get
+      add r2, r2, 64
+      blt r2, r3, .field
+      sub r6, r6, 1
+      bne r6, r0, .record
+      set r2, {address}
+      set r6, 300
+    .again:
+      call get
+      sub r6, r6, 1
+      bne r6, r0, .again
+      halt
+    get:
+      load r4, [r2]
+      ret
+    """
+
   with_tool(() => {
-    write_file("a.asm", "{source.replace("halt", ending)}\nget: load r4, [r2]\nret")
+    write_file("a.asm", source)
     load = row_of(run_command("run a.asm --sets 1 --ways 2 --reach 1"), :loads, "get+0")
     expect load.cell("reach") == reach and load.cell("back-offs") == "1"
   })

@@ -12,7 +12,7 @@ expect_balanced() {
 }
 
 # Writes every word of RAM, and then adds them all up.
-cat > all_of_ram.asm <<'SOURCE'
+cat > fill_and_sum.asm <<'SOURCE'
 fill:
   set r3, input
 .next:
@@ -34,7 +34,7 @@ SOURCE
 for options in '' '--reach 0' '--sets 262144 --ways 1' '--sets 1 --ways 1 --fixed' \
   '--latency 1000000 --interval 1000000' '--latency 1000000 --interval 1 --reach 256 --queue 256'
 do
-  "$PROGRAM" run all_of_ram.asm $options > out
+  "$PROGRAM" run fill_and_sum.asm $options > out
   [ "$(head -n 1 out)" = 4286578688 ]
   expect_balanced out 1
 done
@@ -88,7 +88,7 @@ expect_all_charged() {
 for options in '' '--sets 1 --ways 1 --fixed' '--latency 1000000 --interval 1000000' \
   '--reach 0 --reach-for sum=262144 --fixed'
 do
-  "$PROGRAM" run all_of_ram.asm --blame $options > out
+  "$PROGRAM" run fill_and_sum.asm --blame $options > out
   expect_all_charged out
 done
 
@@ -118,7 +118,7 @@ expect_warm_up_adds_up() {
 
 for options in '--sets 131072 --ways 1' '--latency 1000000 --interval 1 --reach 256 --fixed'
 do
-  expect_warm_up_adds_up 1 20000000 all_of_ram.asm $options
+  expect_warm_up_adds_up 1 20000000 fill_and_sum.asm $options
   expect_all_charged out
 done
 
@@ -126,5 +126,5 @@ expect_warm_up_adds_up 100000 250000 many_loads.bin --interval 100
 expect_all_charged out
 
 # If the cache holds all of RAM, there's nothing left to guess, and so nothing to charge.
-expect_warm_up_adds_up 1 20000000 all_of_ram.asm --sets 262144 --ways 1
+expect_warm_up_adds_up 1 20000000 fill_and_sum.asm --sets 262144 --ways 1
 tail -n 1 out | grep -q '^load  *access '

@@ -43,7 +43,7 @@ run_quickly() {
 }
 
 # Reads all of RAM ten times.
-cat > all_of_ram.asm <<'SOURCE'
+cat > ten_passes.asm <<'SOURCE'
 main:
   set r2, input
   set r4, 10
@@ -57,8 +57,8 @@ main:
   bne r4, r0, .pass
   halt
 SOURCE
-run_quickly all_of_ram.asm --reach 262144 --queue 262144
-cat > longest <<'REPORT'
+run_quickly ten_passes.asm --reach 262144 --queue 262144
+diff - out <<'REPORT'
 Cycles in each routine
 routine  instructions   no guesses      - saved  + crowding  + bus    = cycles  change
 main        7,864,353  270,008,353  243,790,324           0      0  26,218,029  -90.3%
@@ -72,9 +72,23 @@ Misses, and cycles saved or lost, at each load and store
 access  instruction         runs     misses  no guesses        saved  crowding  bus
 main+3  load r3, [r1]  2,621,440  2,621,440   2,621,440  243,790,324         0    0
 REPORT
-diff longest out
-run_quickly all_of_ram.asm --reach 32768 --queue 32768
-sed 's/  reach/ reach/; s/262,144/32,768/' longest | diff - out
+
+# A shorter reach and queue still keep the bus busy, so only the final reach is different.
+run_quickly ten_passes.asm --reach 32768 --queue 32768
+diff - out <<'REPORT'
+Cycles in each routine
+routine  instructions   no guesses      - saved  + crowding  + bus    = cycles  change
+main        7,864,353  270,008,353  243,790,324           0      0  26,218,029  -90.3%
+(all)       7,864,353  270,008,353  243,790,324           0      0  26,218,029  -90.3%
+
+Guesses made by each load
+load       issued  timely       late  unused  harmful  dropped   reach  back-offs  pattern
+main+3  2,621,410       0  2,621,410       0        0        0  32,768          0  +64
+
+Misses, and cycles saved or lost, at each load and store
+access  instruction         runs     misses  no guesses        saved  crowding  bus
+main+3  load r3, [r1]  2,621,440  2,621,440   2,621,440  243,790,324         0    0
+REPORT
 
 # The first load keeps the queue long, so the second's guesses are wanted while they're deep in it.
 cat > overtaken.asm <<'SOURCE'

@@ -1,6 +1,6 @@
-// These tests run the real main on a simulated machine.
+// These tests run the real main on a simulated machine, and cover the files that it reads and
+// writes. Those in command/ cover the rest of what it does, with a file for each topic.
 import server/scenarios { CommandResult, read_file_bytes, run_command, start_command, write_file }
-import ./command/printed { row_of, text_before, text_of, total_row }
 
 pub fn with_tool(scene: fn()) { scenarios.run(main, autostart: false, scene) }
 
@@ -133,50 +133,5 @@ test "lost output is reported" with scenarios {
     process = start_command(each("list tiny", "run tiny"))
     process.close_output()
     expect process.wait_for_exit(1m) == 3
-  })
-}
-
-const readme: [u8] = embed "../README.md"
-const two_routines: [u8] = embed "../examples/two_routines.asm"
-const hot_loop: [u8] = embed "../examples/hot_loop.asm"
-
-// The text as README.md shows it, in an indented block.
-fn as_sample(text: Str) -> Text {
-  text.trim_end().lines().map(line => if line.is_empty() { "\n" } else { "    {line}\n" }).join("")
-}
-
-test "the report that README.md shows is the one that's printed" with scenarios {
-  set_time_limit(120s)
-  with_tool(() => {
-    write_file("a.asm", two_routines)
-    beginning = text_before(run_command("run a.asm"), :accesses)
-    expect beginning.contains("look_up+17") and readme.contains(as_sample(beginning))
-  })
-}
-
-test "README.md's walk through --blame shows what's printed" with scenarios {
-  set_time_limit(120s)
-  (options, change) = each(
-    ("--interval 100 --blame", "3.5%"),
-    ("--interval 100 --blame --reach-for look_up+8=0", "0.5%"),
-  )
-  with_tool(() => {
-    write_file("a.asm", two_routines)
-    ended = run_command("run a.asm {options}")
-    charges = text_of(ended, :charges) else panic("it was asked for")
-    expect readme.contains("two_routines.asm {options}\n\n{as_sample(charges)}\n")
-    expect row_of(ended, :routines, "look_up").cell("change") == "+{change}"
-    expect readme.contains("`look_up` loses {change}")
-  })
-}
-
-test "README.md's hot loop gains in all, and loses after its first pass" with scenarios {
-  with_tool(() => {
-    write_file("a.asm", hot_loop)
-    expect total_row(run_command("run a.asm")).cell("change") == "-62.8%"
-    expect readme.contains("a gain of 62.8%")
-
-    beginning = text_before(run_command("run a.asm --warm-up 773"), :loads)
-    expect readme.contains("hot_loop.asm --warm-up 773\n\n{as_sample(beginning)}\n")
   })
 }

@@ -37,6 +37,48 @@ test "assemble saves a byte program, and a .asm file can stand for one" with sce
   })
 }
 
+// It has a constant, an empty routine, a local label and an address with two registers.
+const sum_source = """
+  table = 0x2000
+  main:
+    call sum
+    halt
+  spare:
+  sum:
+    set r2, table + 60
+  .next:
+    load r3, [r2 + r4 - 4]   ; two registers
+    add r1, r1, r3
+    sub r2, r2, 4
+    bne r2, r0, .next
+    storeb r1, [output]
+    ret
+  """
+
+test "a saved program is listed with numbers for its names, and keeps an empty routine"
+    with scenarios {
+  with_tool(() => {
+    write_file("a.asm", sum_source)
+    expect run_command("assemble a.asm -o a.bin") == CommandResult {}
+    ended = run_command("list a.bin")
+    expect ended.exit_code == 0 and ended.stdout == """
+      main:
+        call 2                          ; 0, main+0
+        halt                            ; 1, main+1
+      spare:
+      sum:
+        set r2, 0x203c                  ; 2, sum+0
+        load r3, [r2 + r4 - 4]          ; 3, sum+1
+        add r1, r1, r3                  ; 4, sum+2
+        sub r2, r2, 4                   ; 5, sum+3
+        bne r2, r0, 3                   ; 6, sum+4
+        storeb r1, [0x1000004]          ; 7, sum+5
+        ret                             ; 8, sum+6
+
+      """
+  })
+}
+
 test "assemble refuses a mistake, and won't overwrite its source" with scenarios {
   with_tool(() => {
     write_file("bad.asm", "f:\njump g\n")
@@ -46,6 +88,13 @@ test "assemble refuses a mistake, and won't overwrite its source" with scenarios
     write_file("a.asm", "f: halt\n")
     expect run_command("assemble a.asm -o ./a.asm")
       == refusal(2, "--out would overwrite the source")
+  })
+}
+
+test "run refuses source that uses another routine's local label" with scenarios {
+  with_tool(() => {
+    write_file("a.asm", "first:\n.next:\n  halt\nsecond:\n  jump .next\n")
+    expect run_command("run a.asm") == refusal(2, "a.asm:5: '.next' isn't defined")
   })
 }
 

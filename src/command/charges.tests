@@ -208,6 +208,70 @@ test "--blame charges waits for the bus, comes before the events, and outlasts a
   })
 }
 
+// Follows a pattern of two differences, and then a stride that runs into the input device.
+const edge_source = """
+  zigzag:
+    set r1, 0x1000
+    set r2, 640
+    set r4, 24
+  .next:
+    load r3, [r1]
+    add r1, r1, r2
+    xor r2, r2, 0xfffffd00
+    sub r4, r4, 1
+    bne r4, r0, .next
+  edge:
+    set r1, input - 384
+  .next:
+    load r3, [r1]
+    add r1, r1, 64
+    set r2, input
+    blt r1, r2, .next
+    load r3, [r1]
+    store r3, [print]
+    store r3, [r1]
+    halt
+  """
+
+test "guesses stop at the end of RAM, and --blame lists loads by their net" with scenarios {
+  with_tool(() => {
+    write_file("a.asm", edge_source)
+    ended = run_command("run a.asm --input - --blame", input: "A")
+    expect ended.stderr.contains("fault at edge+7")
+    expect ended.exit_code == 1 and ended.stdout == """
+      65
+
+      Cycles in each routine
+      routine  instructions  no guesses  - saved  + crowding  + bus  = cycles  change
+      zigzag            123       2,523    1,355           0      0     1,168  -53.7%
+      edge               27         627      208           0      0       419  -33.2%
+      (all)             150       3,150    1,563           0      0     1,587  -49.6%
+
+      Guesses made by each load
+      load      issued  timely  late  unused  harmful  dropped  reach  back-offs  pattern
+      zigzag+3      23       0    19       4        0        0      4          0  -128 +640
+      edge+1         3       0     3       0        0        0      2          0  +64
+      edge+5         0       0     0       0        0        0      2          0  none
+
+      Misses, and cycles saved or lost, at each load and store
+      access    instruction            runs  misses  no guesses  saved  crowding  bus
+      zigzag+3  load r3, [r1]            24      24          24  1,355         0    0
+      edge+1    load r3, [r1]             6       6           6    208         0    0
+      edge+5    load r3, [r1]             1       0           0      0         0    0
+      edge+6    store r3, [0x1000008]     1       0           0      0         0    0
+      edge+7    store r3, [r1]            0       0           0      0         0    0
+
+      Whose guesses saved or cost cycles
+      load      access    saved  crowding  bus     net
+      edge+1    (all)       208         0    0    -208
+      edge+1    edge+1      208         0    0    -208
+      zigzag+3  (all)     1,355         0    0  -1,355
+      zigzag+3  zigzag+3  1,355         0    0  -1,355
+
+      """
+  })
+}
+
 test "once one load stops guessing, another may take over its lines" with scenarios {
   (options, guesser) = each(("", "f+1"), (" --reach-for f+1=0", "f+2"))
   with_tool(() => {

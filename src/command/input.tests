@@ -36,6 +36,55 @@ test "a program reads a file, standard input or nothing" with scenarios {
   })
 }
 
+// Swaps the case of its input, and then reads past the end.
+const swap_case_source = """
+  main:
+    set r2, -1
+  .next:
+    load r1, [input]
+    beq r1, r2, .done
+    xor r1, r1, 32
+    storeb r1, [output]
+    jump .next
+  .done:
+    loadb r1, [input]
+    store r1, [print]
+    set r1, 33
+    store r1, [output]
+    halt
+  """
+
+test "a device takes no extra cycles, and even `loadb` reads -1 at the input's end" with scenarios {
+  with_tool(() => {
+    write_file("a.asm", swap_case_source)
+    write_file("in.txt", "stride")
+    ended = run_command("run a.asm --input in.txt")
+    expect ended.exit_code == 0 and ended.stdout == """
+      STRIDE4294967295
+      !
+
+      Cycles in each routine
+      routine  instructions  no guesses  - saved  + crowding  + bus  = cycles  change
+      main               38          38        0           0      0        38      0%
+      (all)              38          38        0           0      0        38      0%
+
+      Guesses made by each load
+      load    issued  timely  late  unused  harmful  dropped  reach  back-offs  pattern
+      main+1       0       0     0       0        0        0      2          0  none
+      main+6       0       0     0       0        0        0      2          0  none
+
+      Misses, and cycles saved or lost, at each load and store
+      access  instruction             runs  misses  no guesses  saved  crowding  bus
+      main+1  load r1, [0x1000000]       7       0           0      0         0    0
+      main+4  storeb r1, [0x1000004]     6       0           0      0         0    0
+      main+6  loadb r1, [0x1000000]      1       0           0      0         0    0
+      main+7  store r1, [0x1000008]      1       0           0      0         0    0
+      main+9  store r1, [0x1000004]      1       0           0      0         0    0
+
+      """
+  })
+}
+
 test "a program ends even if its input never does" with scenarios {
   with_tool(() => {
     write_file("a.asm", "f: load r1, [input]\nstore r1, [print]\nhalt")

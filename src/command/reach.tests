@@ -117,6 +117,48 @@ test "a bad --reach-for is refused by its name, before the program runs" with sc
   })
 }
 
+// Reads three fields from each of 110 random records, so every guess is wrong.
+const wrong_guesses_source = """
+  main:
+    set r5, 1
+    set r6, 110
+  .record:
+    mul r5, r5, 1664525
+    add r5, r5, 1013904223
+    shr r2, r5, 14
+    and r2, r2, 0x3ff00
+    add r3, r2, 192
+  .field:
+    load r4, [r2]
+    add r2, r2, 64
+    blt r2, r3, .field
+    sub r6, r6, 1
+    bne r6, r0, .record
+    halt
+  """
+
+test "a load whose guesses go unused pauses, and starts again with a reach of 1" with scenarios {
+  with_tool(() => {
+    write_file("a.asm", wrong_guesses_source)
+    ended = run_command("run a.asm --sets 1 --ways 2 --reach 1")
+    expect ended.exit_code == 0 and ended.stdout == """
+      Cycles in each routine
+      routine  instructions  no guesses  - saved  + crowding  + bus  = cycles  change
+      main            1,763      34,763        0           0      0    34,763      0%
+      (all)           1,763      34,763        0           0      0    34,763      0%
+
+      Guesses made by each load
+      load    issued  timely  late  unused  harmful  dropped  reach  back-offs  pattern
+      main+7      25       0     0      25        0        0      1          1  +64
+
+      Misses, and cycles saved or lost, at each load and store
+      access  instruction    runs  misses  no guesses  saved  crowding  bus
+      main+7  load r4, [r2]   330     330         330      0         0    0
+
+      """
+  })
+}
+
 test "a pause counts a load's reads of RAM, and not its reads of input" with scenarios {
   (address, reach) = each(("0", "1"), ("input", "0"))
 

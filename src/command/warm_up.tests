@@ -252,6 +252,101 @@ test "a load keeps its reach from the warm-up, and --blame leaves the warm-up ou
   })
 }
 
+// Reads faster than a slow bus can bring its guesses.
+const sixteen_lines_source = """
+  main:
+    set r2, 1024
+  .next:
+    load r3, [r1 + 0x1000]
+    add r1, r1, 64
+    blt r1, r2, .next
+    halt
+  """
+
+test "a warm-up may end with guesses waiting and on their way" with scenarios {
+  with_tool(() => {
+    write_file("a.asm", sixteen_lines_source)
+    ended = run_command("run a.asm --interval 40 --reach 8 --fixed --warm-up 14 --blame")
+    expect ended.exit_code == 0 and ended.stdout == """
+      Warm-up: 14 instructions, 388 cycles
+
+      Cycles in each routine
+      routine  instructions  no guesses  - saved  + crowding  + bus  = cycles  change
+      main               36       1,136      693           0      0       443  -61.0%
+      (all)              36       1,136      693           0      0       443  -61.0%
+
+      Guesses made by each load
+      load    issued  timely  late  unused  harmful  dropped  reach  back-offs  pattern
+      main+1      11       0     9       2        0        6      8          0  +64
+
+      Misses, and cycles saved or lost, at each load and store
+      access  instruction             runs  misses  no guesses  saved  crowding  bus
+      main+1  load r3, [r1 + 0x1000]    11      11          11    693         0    0
+
+      Whose guesses saved or cost cycles
+      load    access  saved  crowding  bus   net
+      main+1  (all)     693         0    0  -693
+      main+1  main+1    693         0    0  -693
+
+      """
+  })
+}
+
+// `scan` makes one guess, which crowds out the first line and is then used.
+const early_guess_source = """
+  warm:
+    load r1, [0x1000]
+    set r3, 192
+  scan:
+    load r1, [r2 + 0x4000]
+    add r2, r2, 64
+    blt r2, r3, scan
+  again:
+    store r1, [0x8000]
+    load r1, [0x1000]
+    load r1, [0x4000 + 192]
+    halt
+  """
+
+test "--blame charges a guess from the warm-up to a load that shows none issued" with scenarios {
+  with_tool(() => {
+    write_file("a.asm", early_guess_source)
+    ended = run_command("run a.asm --sets 1 --ways 5 --reach 1 --warm-up 11 --blame")
+    expect ended.exit_code == 0 and ended.stdout == """
+      Warm-up: 11 instructions, 411 cycles
+
+      Cycles in each routine
+      routine  instructions  no guesses  - saved  + crowding  + bus  = cycles  change
+      warm                0           0        0           0      0         0      0%
+      scan                0           0        0           0      0         0      0%
+      again               4         204      100         100      0       204      0%
+      (all)               4         204      100         100      0       204      0%
+
+      Guesses made by each load
+      load     issued  timely  late  unused  harmful  dropped  reach  back-offs  pattern
+      warm+0        0       0     0       0        0        0      1          0  none
+      scan+0        0       0     0       0        0        0      1          0  +64
+      again+1       0       0     0       0        0        0      1          0  none
+      again+2       0       0     0       0        0        0      1          0  none
+
+      Misses, and cycles saved or lost, at each load and store
+      access   instruction             runs  misses  no guesses  saved  crowding  bus
+      warm+0   load r1, [0x1000]          0       0           0      0         0    0
+      scan+0   load r1, [r2 + 0x4000]     0       0           0      0         0    0
+      again+0  store r1, [0x8000]         1       1           1      0         0    0
+      again+1  load r1, [0x1000]          1       1           0      0       100    0
+      again+2  load r1, [0x40c0]          1       0           1    100         0    0
+
+      Whose guesses saved or cost cycles
+      load    access   saved  crowding  bus   net
+      scan+0  (all)      100       100    0     0
+      scan+0  again+1      0       100    0  +100
+      scan+0  again+2    100         0    0  -100
+
+      """
+  })
+}
+
 // Reads three fields from each of 12 random records, so every guess is wrong.
 const records_source = """
   main:

@@ -1,17 +1,15 @@
 // The path to memory, which real requests and guesses share. It starts one line at a time, and
 // several can be on their way at once.
 import ./guess_queue { GuessQueue }
-import ./guesses { Guess }
+import ./guesses { Guess, IssuedGuess, Origin }
 import ./memory_map { Line }
 
 pub type Cycles = Int where 1 <= it <= 1_000_000
 
-// `guessed_by` is none for a real request, and for a guess that a real request has caught up with.
-pub data Transfer { line: Line, arrives_at: Int, guessed_by: Size?, is_from_warm_up: Bool = false }
+// `origin` is none for a real request, and for a guess that a real request has caught up with.
+pub data Transfer { line: Line, arrives_at: Int, origin: Origin? }
 
-pub fn Transfer.guess(self) -> Guess? {
-  Guess { line: @line, site: try @guessed_by, is_from_warm_up: @is_from_warm_up }
-}
+pub fn Transfer.guess(self) -> IssuedGuess? { IssuedGuess { line: @line, origin: try @origin } }
 
 pub type Bus {
   pub readonly latency: Cycles,   // From a line's start to its arrival.
@@ -59,7 +57,7 @@ pub spec fn Bus.is_only_for(self, line: Int) -> Bool {
     [] => @waiting_real == line
     [only] => @waiting_real is none
       and only.line == line
-      and only.guessed_by is none
+      and only.origin is none
       and @free_at <= only.arrives_at
     else => false
   }
@@ -90,14 +88,12 @@ pub spec fn Bus.has_only_queued_since(self, before: Bus, now: Int) -> Bool {
 
 // How many of a load's guesses since the warm-up are on their way with no outcome yet.
 pub spec fn Bus.open_guesses(self, site: Int) -> Int {
-  @on_its_way.count(transfer => {
-    not transfer.is_from_warm_up and transfer.guessed_by is some(owner) and owner == site
-  })
+  @on_its_way.count(transfer => transfer.origin is some(origin) and origin.counts_for(site))
 }
 
 pub spec fn Bus.has_no_guess_by(self, site: Size) -> Bool {
   (every guess in @queue.guesses { guess.site != site })
-    and every transfer in @on_its_way { transfer.guessed_by != site }
+    and every transfer in @on_its_way { transfer.origin?.site != site }
 }
 
 pub fn Bus.new(latency: Cycles, interval: Cycles, queue_size: Size) -> Bus {
@@ -109,7 +105,8 @@ pub fn Bus.has_waiting(self) -> Bool { @waiting_real is not none or not @queue.i
 // The load whose guess a miss of this line would wait for: the one that's bringing the line, or
 // else the one that started last.
 pub fn Bus.guesser_ahead_of(self, line: Line) -> Size? {
-  (@on_its_way.first_where(transfer => transfer.line == line) else @on_its_way.last())?.guessed_by
+  ahead = @on_its_way.first_where(transfer => transfer.line == line) else @on_its_way.last()
+  ahead?.origin?.site
 }
 
 pub type BusEvent = idle | start(Int) | arrival(Int)
@@ -127,8 +124,8 @@ pub fn Bus.next_event(self) -> BusEvent {
 
 pub type Request =
   | queued
-  | replaced(Guess)   // A guess at the line was still waiting, and is dropped.
-  | caught_up(Guess)  // A guess at the line is on its way, and now serves the real request.
+  | replaced(Guess)         // A guess at the line was still waiting, and is dropped.
+  | caught_up(IssuedGuess)  // A guess at the line is on its way, and now serves the real request.
 
 // Asks for a line that the processor needs. It has to arrive before the next one is asked for.
 pub fn Bus.request(edit self, line: Line, now: Int) -> Request {
@@ -139,7 +136,7 @@ pub fn Bus.request(edit self, line: Line, now: Int) -> Request {
 
   if @on_its_way.find_where(transfer => transfer.line == line) is some(at) {
     guess = @on_its_way[at].guess() else panic("the last real request has arrived")
-    @on_its_way[at].guessed_by = none
+    @on_its_way[at].origin = none
     return :caught_up(guess)
   }
 
@@ -151,8 +148,6 @@ pub fn Bus.request(edit self, line: Line, now: Int) -> Request {
 pub type Offer = queued | already_requested | queue_full
 
 pub fn Bus.offer(edit self, guess: Guess, now: Int) -> Offer {
-  proved require not guess.is_from_warm_up
-
   claim @waiting_real == old @waiting_real and @on_its_way == old @on_its_way
   claim (result is :already_requested) == ((old self).requests_for(guess.line) > 0)
   claim if result is :queue_full { @queue.size == @queue_size }
@@ -178,22 +173,22 @@ pub fn Bus.start_next(edit self) -> Transfer {
 
   // A waiting real request goes ahead of every waiting guess.
   claim if old @waiting_real is some(line) {
-    result.line == line and result.guessed_by is none and @queue.guesses == old @queue.guesses
+    result.line == line and result.origin is none and @queue.guesses == old @queue.guesses
   }
 
   // Otherwise it's the oldest guess, which still belongs to the load that made it.
   claim if old @waiting_real is none {
     result.line == (old @queue.guesses)[0].line
-      and result.guessed_by == (old @queue.guesses)[0].site
+      and result.origin == Origin { site: (old @queue.guesses)[0].site }
       and @queue.guesses == (old @queue.guesses)[1..]
   }
 
   arrives_at = @free_at + @latency
   transfer = if @waiting_real.take() is some(line) {
-    Transfer { line, arrives_at, guessed_by: none }
+    Transfer { line, arrives_at, origin: none }
   } else {
     guess = @queue.take_oldest()
-    Transfer { line: guess.line, arrives_at, guessed_by: guess.site }
+    Transfer { line: guess.line, arrives_at, origin: Origin { site: guess.site } }
   }
 
   @free_at += @interval
@@ -207,9 +202,10 @@ pub fn Bus.take_arrival(edit self) -> Transfer {
   @on_its_way.remove(0)
 }
 
-// A guess that's still waiting hasn't been issued, and so isn't the warm-up's.
 pub fn Bus.end_warm_up(edit self) {
-  for edit transfer in @on_its_way { transfer.is_from_warm_up = true }
+  for edit transfer in @on_its_way {
+    if edit transfer.origin is some(origin) { origin.is_from_warm_up = true }
+  }
 }
 
 pub fn Bus.take_waiting_guesses(edit self) -> List<Guess> {

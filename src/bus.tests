@@ -4,10 +4,10 @@ fn guess_at(line: Line) -> Guess { Guess { line, site: 3 } }
 test "a real request goes ahead of guesses that were waiting before it" {
   var bus = small_bus()
   expect bus.offer(guess_at(1), now: 5) == :queued and bus.offer(guess_at(2), now: 5) == :queued
-  expect bus.start_next() == Transfer { line: 1, arrives_at: 105, guessed_by: 3 }
+  expect bus.start_next() == Transfer { line: 1, arrives_at: 105, origin: Origin { site: 3 } }
   expect bus.request(9, now: 8) == :queued
-  expect bus.start_next() == Transfer { line: 9, arrives_at: 115, guessed_by: none }
-  expect bus.start_next() == Transfer { line: 2, arrives_at: 125, guessed_by: 3 }
+  expect bus.start_next() == Transfer { line: 9, arrives_at: 115, origin: none }
+  expect bus.start_next() == Transfer { line: 2, arrives_at: 125, origin: Origin { site: 3 } }
   expect not bus.has_waiting()
   expect bus.take_arrival().line == 1
 }
@@ -25,12 +25,13 @@ test "a real request uses a guess that's on its way, and replaces one that's wai
   var bus = small_bus()
   _ = bus.offer(guess_at(1), now: 0)
   _ = bus.start_next()
-  expect bus.request(1, now: 4) == :caught_up(guess_at(1)) and not bus.has_waiting()
-  expect bus.take_arrival() == Transfer { line: 1, arrives_at: 100, guessed_by: none }
+  expect bus.request(1, now: 4) == :caught_up(IssuedGuess { line: 1, origin: Origin { site: 3 } })
+  expect not bus.has_waiting()
+  expect bus.take_arrival() == Transfer { line: 1, arrives_at: 100, origin: none }
 
   _ = bus.offer(guess_at(2), now: 101)
   expect bus.request(2, now: 101) == :replaced(guess_at(2))
-  expect bus.start_next().guessed_by is none and not bus.has_waiting()
+  expect bus.start_next().origin is none and not bus.has_waiting()
 }
 
 test "a full queue turns a guess away, but never a real request" {

@@ -20,7 +20,6 @@ pub type GuessQueue {
 
   // A line's node says whose guess at it is waiting, and there's never a second.
   claim every guess in @guesses { @nodes[guess.line].site == guess.site }
-  claim every guess in @guesses { not guess.is_from_warm_up }
   claim every line in 0..line_count {
     @guesses.count(guess => guess.line == line) == Int(@nodes[line].site is not none)
   }

@@ -1,5 +1,5 @@
 // Counts what becomes of each load's guesses, and feeds the outcomes back to that load's throttle.
-import ./guesses { Guess, Outcome, Outcomes }
+import ./guesses { Guess, IssuedGuess, Outcome, Outcomes }
 import ./memory_map { Line }
 import ./throttle { Reach, Throttle }
 import ./trace { Trace }
@@ -42,43 +42,43 @@ pub fn Ledger.overflow(edit self, guess: Guess) {
   @throttles[guess.site].note_overflow()
 }
 
-pub fn Ledger.issue(edit self, guess: Guess) {
-  @tallies[guess.site].issued += 1
-  @trace.note(:guess_issued, guess.line, guess.site)
+pub fn Ledger.issue(edit self, guess: IssuedGuess) {
+  @tallies[guess.origin.site].issued += 1
+  @trace.note(:guess_issued, guess.line, guess.origin.site)
 }
 
-pub fn Ledger.settle(edit self, guess: Guess, outcome: Outcome) {
+pub fn Ledger.settle(edit self, guess: IssuedGuess, outcome: Outcome) {
   // No load is credited or held back for another's guess.
   claim every other in 0..@throttles.size {
-    other == guess.site or @throttles[other] == (old @throttles)[other]
+    other == guess.origin.site or @throttles[other] == (old @throttles)[other]
   }
 
   claim every other in 0..@tallies.size {
-    other == guess.site or @tallies[other] == (old @tallies)[other]
+    other == guess.origin.site or @tallies[other] == (old @tallies)[other]
   }
 
   @count(guess, outcome)
-  if @throttles[guess.site].record(outcome) is some(reach) {
-    @trace.note(:reach_changed(reach), guess.line, guess.site)
+  if @throttles[guess.origin.site].record(outcome) is some(reach) {
+    @trace.note(:reach_changed(reach), guess.line, guess.origin.site)
   }
 }
 
 // Settles a guess that the program has asked for. If the line would have been a hit with no
 // guessing, the guess only brought back what guesses had pushed out. That's left out of the review,
 // or a load could earn its reach by mending its own harm.
-pub fn Ledger.settle_used(edit self, guess: Guess, outcome: Outcome, is_plain_hit: Bool) {
+pub fn Ledger.settle_used(edit self, guess: IssuedGuess, outcome: Outcome, is_plain_hit: Bool) {
   if is_plain_hit { @count(guess, outcome) } else { @settle(guess, outcome) }
 }
 
 // Settles a guess that's left when the run ends. That isn't its load's fault, so the reach stays.
-pub fn Ledger.write_off(edit self, guess: Guess) { @count(guess, :unused) }
+pub fn Ledger.write_off(edit self, guess: IssuedGuess) { @count(guess, :unused) }
 
 pub fn Ledger.end_warm_up(edit self) {
   @tallies = List.filled(@tallies.size, Tally {})
   for edit throttle in @throttles { throttle.end_warm_up() }
 }
 
-fn Ledger.count(edit self, guess: Guess, outcome: Outcome) {
-  if not guess.is_from_warm_up { @tallies[guess.site].outcomes.add(outcome) }
-  @trace.note(:settled(outcome), guess.line, guess.site)
+fn Ledger.count(edit self, guess: IssuedGuess, outcome: Outcome) {
+  if not guess.origin.is_from_warm_up { @tallies[guess.origin.site].outcomes.add(outcome) }
+  @trace.note(:settled(outcome), guess.line, guess.origin.site)
 }

@@ -272,7 +272,7 @@ pub fn MemoryUnit.finish(edit self, now: Int) {
   unused = @cache.take_all_guesses()
   for at, guess in unused {
     invariant every site: Int {
-      @ledger.open_guesses(site) == unused[at..].count(left => left.counts_for(site))
+      @ledger.open_guesses(site) == unused[at..].count(left => left.origin.counts_for(site))
     }
 
     @ledger.write_off(guess)
@@ -403,8 +403,8 @@ inline fn MemoryUnit.start_next(edit self) {
 
   @ledger.trace.move_to(@bus.free_at)
   transfer = @bus.start_next()
-  if transfer.guessed_by is some(site) {
-    @ledger.issue(Guess { line: transfer.line, site })
+  if transfer.guess() is some(guess) {
+    @ledger.issue(guess)
   } else {
     @ledger.trace.note(:real_started, transfer.line, none)
   }
@@ -414,12 +414,12 @@ fn MemoryUnit.land_next(edit self) -> Transfer {
   claim [result] + @bus.on_its_way == old @bus.on_its_way and @hardware == old @hardware
   claim @bus.waiting_real == old @bus.waiting_real and @bus.free_at == old @bus.free_at
   claim @bus.queue == old @bus.queue
-  claim if result.guessed_by is none { @cache == after_fill(old @cache, result.line) }
+  claim if result.origin is none { @cache == after_fill(old @cache, result.line) }
 
   transfer = @bus.take_arrival()
   @ledger.trace.move_to(transfer.arrives_at)
-  @ledger.trace.note(:arrived, transfer.line, transfer.guessed_by)
-  if @cache.fill(transfer.line, transfer.guessed_by, transfer.is_from_warm_up) is some(evicted) {
+  @ledger.trace.note(:arrived, transfer.line, transfer.origin?.site)
+  if @cache.fill(transfer.line, transfer.origin) is some(evicted) {
     @ledger.settle(evicted, :unused)
   }
 

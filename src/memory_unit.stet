@@ -225,18 +225,9 @@ pub fn MemoryUnit.end_warm_up(edit self, now: Int) {
   claim @is_ready(now) and @hardware == old @hardware
   claim @has_no_counts() and @sites.sum(site => site.costs.stalled) == 0
 
-  // The bus has only run as far as the last access. Unlike `catch_up`, this leaves a line that
-  // arrives in cycle `now`, since that cycle is counted.
-  loop {
-    invariant @is_ready(now)
-
-    match @bus.next_event() {
-      :start(cycle) if cycle < now => @start_next()
-      :arrival(cycle) if cycle < now => _ = @land_next()
-      else => break
-    }
-  }
-
+  // The bus has only run as far as the last access. A line that arrives in cycle `now` is left on
+  // its way, since that cycle is counted.
+  @run_bus(now, last_arrival: now - 1)
   @bus.end_warm_up()
   @cache.end_warm_up()
   @ledger.end_warm_up()
@@ -355,24 +346,34 @@ fn MemoryUnit.guess_ahead(edit self, site: Size, address: RamAddress, now: Int) 
   })
 }
 
-// Runs the bus up to cycle `now`. It starts nothing in that cycle, in case a real request comes.
+// Brings the bus and the trace up to cycle `now`.
 fn MemoryUnit.catch_up(edit self, now: Int) {
   proved require @is_ready(now)
 
   claim @is_ready(now) and @hardware == old @hardware
   claim every transfer in @bus.on_its_way { transfer.arrives_at > now }
 
+  @run_bus(now, last_arrival: now)
+  @ledger.trace.move_to(now)
+}
+
+// Runs the bus up to cycle `now`, and lands the lines that are due by cycle `last_arrival`. It
+// starts nothing in cycle `now`, in case a real request comes.
+inline fn MemoryUnit.run_bus(edit self, now: Int, last_arrival: Int) {
+  proved require @is_ready(now) and now - 1 <= last_arrival <= now
+
+  claim @is_ready(now) and @hardware == old @hardware
+  claim every transfer in @bus.on_its_way { transfer.arrives_at > last_arrival }
+
   loop {
     invariant @is_ready(now)
 
     match @bus.next_event() {
       :start(cycle) if cycle < now => @start_next()
-      :arrival(cycle) if cycle <= now => _ = @land_next()
+      :arrival(cycle) if cycle <= last_arrival => _ = @land_next()
       else => break
     }
   }
-
-  @ledger.trace.move_to(now)
 }
 
 // Runs the bus until the line arrives, and returns that cycle.

@@ -38,8 +38,8 @@ test "guessing speeds up one routine and slows the other, and backing off limits
   expect adaptive.ledger.throttles[field_load].reach == 0
   expect adaptive.ledger.tallies[field_load].outcomes.harmful > 0
 
-  harm = adaptive.sites[table_load].costs.lost_to_crowding
-  expect 0 < harm < fixed.sites[table_load].costs.lost_to_crowding / 10
+  harm = adaptive.sites[table_load].costs.charge.crowding
+  expect 0 < harm < fixed.sites[table_load].costs.charge.crowding / 10
 }
 
 test "a stride that points at the devices takes no input" {
@@ -75,7 +75,7 @@ test "guessing changes no result, and its report accounts for every cycle" (seed
   for site, with_guesses in guessing.emulator.memory.sites {
     costs = with_guesses.costs
     expect costs.plain_misses == plain.emulator.memory.sites[site].costs.misses
-    difference += costs.lost_to_crowding + costs.lost_to_bus - costs.saved
+    difference += costs.charge.crowding + costs.charge.bus - costs.charge.saved
   }
 
   expect guessing.emulator.cycles() == plain.emulator.cycles() + difference

@@ -29,31 +29,39 @@ spec fn Hardware.is_guessing_off(self) -> Bool {
   @max_reach == 0 and every _, limit in @own_limits { limit == 0 }
 }
 
-// What one site's own accesses cost. "Plain" is what would have happened with no guessing.
+// What some accesses cost. "Plain" is what would have happened with no guessing.
 pub data Costs {
   misses: Int = 0,
   plain_misses: Int = 0,
   stalled: Int = 0,
-  // These three explain the whole difference between `stalled` and the plain stall.
-  saved: Int = 0,             // A plain miss was a hit, or was shorter.
-  lost_to_crowding: Int = 0,  // A plain hit was a miss.
-  lost_to_bus: Int = 0,       // A plain miss was longer, since a guess had just taken the bus.
+  charge: Charge = Charge {},  // The whole difference between `stalled` and the plain stall.
 }
 
 // The stall that the report gives for "no guesses".
-spec fn Costs.plain_stalled(self) -> Int { @stalled + @saved - @lost_to_crowding - @lost_to_bus }
+spec fn Costs.plain_stalled(self) -> Int {
+  @stalled + @charge.saved - @charge.crowding - @charge.bus
+}
 
-fn Costs.add(edit self, stall: Int, plain_stall: Int) {
-  claim @plain_stalled() == (old self).plain_stalled() + plain_stall
-  claim @stalled == old @stalled + stall
+// The costs of one access.
+fn Costs.of(stall: Int, plain_stall: Int) -> Costs {
+  claim result.plain_stalled() == plain_stall and result.stalled == stall
 
-  @misses += Int(stall > 0)
-  @plain_misses += Int(plain_stall > 0)
-  @stalled += stall
-  charge = Charge.of(stall, plain_stall)
-  @saved += charge.saved
-  @lost_to_crowding += charge.crowding
-  @lost_to_bus += charge.bus
+  Costs {
+    misses: Int(stall > 0),
+    plain_misses: Int(plain_stall > 0),
+    stalled: stall,
+    charge: Charge.of(stall, plain_stall),
+  }
+}
+
+pub fn Costs.add(edit self, other: Costs) {
+  claim @plain_stalled() == (old self).plain_stalled() + other.plain_stalled()
+  claim @stalled == old @stalled + other.stalled
+
+  @misses += other.misses
+  @plain_misses += other.plain_misses
+  @stalled += other.stalled
+  @charge.add(other.charge)
 }
 
 // A load or a store in the program. Only loads guess.
@@ -83,9 +91,9 @@ pub type MemoryUnit {
   // No cycle is charged twice or left out.
   claim if @blame is some(blame) {
     blame.by_access.size == @sites.size and every at, site in @sites {
-      blame.saved_at(at) == site.costs.saved
-        and blame.crowding_at(at) == site.costs.lost_to_crowding
-        and blame.bus_at(at) == site.costs.lost_to_bus
+      blame.saved_at(at) == site.costs.charge.saved
+        and blame.crowding_at(at) == site.costs.charge.crowding
+        and blame.bus_at(at) == site.costs.charge.bus
     }
   }
 
@@ -208,10 +216,11 @@ pub fn MemoryUnit.access(edit self, site: Size, address: RamAddress, now: Int) -
   if is_hit and is_plain_hit { return 0 }  // The commonest case has nothing to count.
 
   stall = if is_hit { 0 } else { @wait_for(line) - now }
-  @sites[site].costs.add(stall, plain_stall)
+  costs = Costs.of(stall, plain_stall)
+  @sites[site].costs.add(costs)
   if stall != plain_stall and edit @blame is some(blame) {
     load = suspect else panic("only a guess can change a stall")
-    blame.charge(load, site, Charge.of(stall, plain_stall))
+    blame.charge(load, site, costs.charge)
   }
 
   stall

@@ -31,7 +31,7 @@ test "a guess that has arrived is timely, and one that's left at the end is unus
   expect unit.ledger.tallies[streaming]
     == Tally { issued: 3, outcomes: Outcomes { timely: 2, unused: 1 } }
   expect unit.sites[streaming].costs
-    == Costs { misses: 3, plain_misses: 5, stalled: 300, saved: 200 }
+    == Costs { misses: 3, plain_misses: 5, stalled: 300, charge: Charge { saved: 200 } }
 }
 
 test "a guess that's on its way is late, and the load waits only for the rest" {
@@ -52,7 +52,7 @@ test "a guess that crowds out a line is harmful, even if it's used afterwards" {
   (stalls, unit) = play(Hardware { ..roomy, ways: 2 }, gap: 200, accesses)
   expect stalls == [100, 100, 100, 100, 100, 0]
   expect unit.ledger.tallies[streaming] == Tally { issued: 1, outcomes: Outcomes { harmful: 1 } }
-  expect unit.sites[other].costs.lost_to_crowding == 100
+  expect unit.sites[other].costs.charge.crowding == 100
 }
 
 test "a guess isn't blamed for a line that would have been evicted anyway" {
@@ -65,7 +65,7 @@ test "a real request waits for a guess that has the bus, but not for those in th
   slow = Hardware { ..roomy, interval: 80, max_reach: 4, is_reach_fixed: true }
   (stalls, unit) = play(slow, gap: 1, stream([0, 1, 2]) + [(other, 50)])
   expect stalls[3] == 59 + 100
-  expect unit.sites[other].costs.lost_to_bus == 59
+  expect unit.sites[other].costs.charge.bus == 59
   expect unit.ledger.tallies[streaming]
     == Tally { issued: 2, dropped: 2, outcomes: Outcomes { unused: 2 } }
 }
@@ -144,8 +144,8 @@ test "a load that goes round an array that fills the cache backs off, though mos
   expect adaptive.ledger.throttles[streaming].back_offs > 0
 
   fixed = play(Hardware { ..hardware, is_reach_fixed: true }, gap: 3, accesses).1
-  harm = adaptive.sites[streaming].costs.lost_to_crowding
-  expect harm < fixed.sites[streaming].costs.lost_to_crowding / 2
+  harm = adaptive.sites[streaming].costs.charge.crowding
+  expect harm < fixed.sites[streaming].costs.charge.crowding / 2
 }
 
 // Lines 0 to 2 are read by cycle 302. Line 3's guess is issued in cycle 262, and arrives in 362.
@@ -168,7 +168,7 @@ test "a guess that's issued in the warm-up is left out with its outcome, but wha
   unit.finish(600)
   expect unit.ledger.tallies[streaming] == Tally { issued, outcomes: Outcomes { timely: issued } }
   expect unit.sites[streaming].costs == Costs {}
-  expect unit.sites[other].costs == Costs { plain_misses: 3, saved: 300 }
+  expect unit.sites[other].costs == Costs { plain_misses: 3, charge: Charge { saved: 300 } }
   expect unit.blame?.by_access[other].get(streaming) == Charge { saved: 300 }
 }
 

@@ -3,6 +3,7 @@ import unicode
 import ./blame { Blame, Charge }
 import ./emulator { Emulator, WarmUp }
 import ./memory_map { line_size }
+import ./memory_unit { Costs }
 import ./program { Program }
 
 pub fn report(program: Program, run: Emulator) -> Text {
@@ -24,35 +25,30 @@ fn warm_up_line(warm_up: WarmUp) -> Text {
 
 // The cycles that some instructions took. A routine's don't include those of routines that it
 // calls.
-data Timing {
-  instructions: Int = 0,
-  stalled: Int = 0,
-  saved: Int = 0,
-  crowding: Int = 0,
-  bus: Int = 0,
-}
+data Timing { instructions: Int = 0, costs: Costs = Costs {} }
 
 fn timing(run: Emulator, first: Int, count: Int) -> Timing {
   var total = Timing {}
   for instruction in first..first + count {
     total.instructions += run.runs_of(instruction)
     site = run.site_of[instruction] else continue
-    costs = run.memory.sites[site].costs
-    total.stalled += costs.stalled
-    total.saved += costs.saved
-    total.crowding += costs.lost_to_crowding
-    total.bus += costs.lost_to_bus
+    total.costs.add(run.memory.sites[site].costs)
   }
 
   total
 }
 
-fn Timing.cycles(self) -> Int { @instructions + @stalled }
-fn Timing.plain_cycles(self) -> Int { @cycles() + @saved - @crowding - @bus }
-
 fn Timing.row(self, name: Str) -> List<Text> {
-  counts = [@instructions, @plain_cycles(), @saved, @crowding, @bus, @cycles()]
-  texts([name]) + numbers(counts) + [change(@plain_cycles(), @cycles())]
+  cycles = @instructions + @costs.stalled
+  plain_cycles = cycles - @costs.charge.net()
+  texts([name])
+    + numbers([@instructions, plain_cycles])
+    + charge_cells(@costs.charge)
+    + [cycles.with_commas(), change(plain_cycles, cycles)]
+}
+
+fn charge_cells(charge: Charge) -> List<Text> {
+  numbers([charge.saved, charge.crowding, charge.bus])
 }
 
 fn change(before: Int, after: Int) -> Text {
@@ -117,15 +113,9 @@ fn cost_table(program: Program, run: Emulator) -> Text {
   for instruction, place in program.places() {
     site = run.site_of[instruction] else continue
     costs = run.memory.sites[site].costs
-    counts = [
-      run.runs_of(instruction),
-      costs.misses,
-      costs.plain_misses,
-      costs.saved,
-      costs.lost_to_crowding,
-      costs.lost_to_bus,
-    ]
-    rows.push(texts([place, code[instruction].source()]) + numbers(counts))
+    counts = [run.runs_of(instruction), costs.misses, costs.plain_misses]
+    names = texts([place, code[instruction].source()])
+    rows.push(names + numbers(counts) + charge_cells(costs.charge))
   }
 
   section("Misses, and cycles saved or lost, at each load and store", rows, text_columns: [0, 1])
@@ -147,7 +137,7 @@ fn blame_table(program: Program, blame: Blame) -> Text {
 
 fn blame_row(load: Str, access: Str, charge: Charge) -> List<Text> {
   net = "{if charge.net() > 0 { "+" } else { "" }}{charge.net().with_commas()}"
-  texts([load, access]) + numbers([charge.saved, charge.crowding, charge.bus]) + [net]
+  texts([load, access]) + charge_cells(charge) + [net]
 }
 
 fn trace_table(program: Program, run: Emulator) -> Text {

@@ -13,9 +13,15 @@ const longest_pause = 16_384
 
 type Verdict = back_off | hold | reach_further
 
-fn review(recent: Outcomes) -> Verdict {
+fn review(recent: Outcomes, has_overflowed: Bool, reach: Reach) -> Verdict {
   useful = recent.timely + recent.late
   if recent.harmful >= 4 or useful < 8 { return :back_off }
+
+  // Backing off from a reach of 1 would pause the load, which drops alone never do.
+  if has_overflowed {
+    return if reach > 1 { :back_off } else { :hold }
+  }
+
   if useful >= 12 and recent.late > recent.harmful { :reach_further } else { :hold }
 }
 
@@ -92,11 +98,6 @@ pub fn Throttle.record(edit self, outcome: Outcome) -> Reach? {
       or old (@recent.timely + @recent.late) + Int(outcome is :timely | :late) < 8
   }
 
-  // If this is the last outcome of 16, and a quarter of them did harm, the reach is halved.
-  claim if not @is_fixed and old @to_skip == 0 and old @recent.total() == 15 {
-    if old @recent.harmful + Int(outcome is :harmful) >= 4 { @reach == old @reach / 2 }
-  }
-
   // The reach changes only at a review, and then by the rule.
   spec is_counted = old (not @is_fixed and @reach > 0 and @to_skip == 0)
   spec is_last = size_of(old @recent) == 15
@@ -122,12 +123,13 @@ pub fn Throttle.record(edit self, outcome: Outcome) -> Reach? {
   if @recent.total() < outcomes_per_review { return none }
 
   before = @reach
-  has_overflowed = replace(edit @has_overflowed, false)
-  match review(replace(edit @recent, Outcomes {})) {
+  verdict = review(@recent, @has_overflowed, @reach)
+  @recent = Outcomes {}
+  @has_overflowed = false
+  match verdict {
     :back_off => @back_off()
-    _ if has_overflowed and @reach > 1 => @back_off()
-    :reach_further if not has_overflowed => @reach_further()
-    :hold | :reach_further => @next_pause = shortest_pause
+    :hold => @next_pause = shortest_pause
+    :reach_further => @reach_further()
   }
 
   if @reach == before { none } else { @reach }

@@ -1,12 +1,17 @@
+// The outcomes, whether the load has overflowed, and its reach.
 test review {
-  Outcomes { timely: 16 }                      => :hold
-  Outcomes { timely: 15, late: 1 }             => :reach_further
-  Outcomes { late: 12, unused: 4 }             => :reach_further
-  Outcomes { late: 11, unused: 5 }             => :hold
-  Outcomes { timely: 10, late: 3, harmful: 3 } => :hold
-  Outcomes { late: 12, harmful: 4 }            => :back_off
-  Outcomes { timely: 8, unused: 8 }            => :hold
-  Outcomes { timely: 7, unused: 9 }            => :back_off
+  Outcomes { timely: 16 }, false, 2                      => :hold
+  Outcomes { timely: 15, late: 1 }, false, 2             => :reach_further
+  Outcomes { late: 12, unused: 4 }, false, 2             => :reach_further
+  Outcomes { late: 11, unused: 5 }, false, 2             => :hold
+  Outcomes { timely: 10, late: 3, harmful: 3 }, false, 2 => :hold
+  Outcomes { late: 12, harmful: 4 }, false, 2            => :back_off
+  Outcomes { timely: 8, unused: 8 }, false, 2            => :hold
+  Outcomes { timely: 7, unused: 9 }, false, 2            => :back_off
+  Outcomes { late: 16 }, true, 2                         => :back_off
+  Outcomes { timely: 16 }, true, 2                       => :back_off
+  Outcomes { late: 16 }, true, 1                         => :hold
+  Outcomes { late: 12, harmful: 4 }, true, 1             => :back_off
 }
 
 // Records one review's worth of an outcome, and returns the new reach.

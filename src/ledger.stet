@@ -25,9 +25,9 @@ pub fn Ledger.new(take throttles: List<Throttle>, take trace: Trace) -> Ledger {
   Ledger { tallies: List.filled(throttles.size, Tally {}), throttles, trace }
 }
 
-// Counts one run of a load, which reads this line, and returns how far it may guess ahead.
-pub inline fn Ledger.count_run(edit self, site: Size, line: Line) -> Reach {
-  if @throttles[site].count_run() is some(reach) { @trace.note(:reach_changed(reach), line, site) }
+// Counts a load's read of this line of RAM, and returns how far it may guess ahead.
+pub inline fn Ledger.count_read(edit self, site: Size, line: Line) -> Reach {
+  if @throttles[site].count_read() is some(reach) { @trace.note(:reach_changed(reach), line, site) }
   @throttles[site].reach
 }
 

@@ -85,7 +85,7 @@ pub type MemoryUnit {
   claim @bus.latency == @hardware.latency and @bus.interval == @hardware.interval
   claim @bus.queue_size == @hardware.queue_size
   claim every site, throttle in @ledger.throttles {
-    throttle.max_reach == @hardware.limit_of(site) and throttle.is_fixed == @hardware.is_reach_fixed
+    throttle.limit == @hardware.limit_of(site) and throttle.is_fixed == @hardware.is_reach_fixed
   }
 
   // No cycle is charged twice or left out.
@@ -342,7 +342,7 @@ fn MemoryUnit.guess_ahead(edit self, site: Size, address: RamAddress, now: Int) 
     @bus == old @bus and @is_not_looking_ahead()
   }
 
-  reach = @ledger.count_run(site, line_of(address))
+  reach = @ledger.count_read(site, line_of(address))
   @sites[site].predictor.observe(address, reach, line => {
     invariant @bus.has_only_queued_since(old @bus, now)
 

@@ -26,7 +26,7 @@ fn review(recent: Outcomes, has_overflowed: Bool, reach: Reach) -> Verdict {
 }
 
 pub type Throttle {
-  pub readonly max_reach: Reach,
+  pub readonly limit: Reach,  // This load's, whether that's from --reach or --reach-for.
   pub readonly is_fixed: Bool,
   pub readonly reach: Reach,
   pub readonly back_offs: Int = 0,
@@ -36,11 +36,11 @@ pub type Throttle {
   pause_left: Size = 0,
   next_pause: Size = shortest_pause,
 }
-  claim @reach <= @max_reach
-  claim if @is_fixed { @reach == @max_reach }
+  claim @reach <= @limit
+  claim if @is_fixed { @reach == @limit }
 
   // A load that has stopped guessing is always due to try again, unless its limit is 0.
-  claim (@pause_left > 0) == (@reach == 0 and @max_reach > 0)
+  claim (@pause_left > 0) == (@reach == 0 and @limit > 0)
   claim 256 <= @next_pause <= 16_384 and @pause_left <= 16_384
 
   // A review is never more than 16 outcomes away, after skipping at most the reach's worth.
@@ -58,18 +58,18 @@ spec fn reviewed_reach(before: Throttle, last: Outcome) -> Int {
   used = late + before.recent.timely + Int(last is :timely)
   if harmful >= 4 or used < 8 { return before.reach / 2 }
   if before.has_overflowed { return max(before.reach / 2, 1) }
-  if used >= 12 and late > harmful { min(2 * before.reach, before.max_reach) } else { before.reach }
+  if used >= 12 and late > harmful { min(2 * before.reach, before.limit) } else { before.reach }
 }
 
-// A fixed throttle stays at `max_reach`, whatever happens.
-pub fn Throttle.new(max_reach: Reach, is_fixed: Bool) -> Throttle {
-  reach = if is_fixed { max_reach } else { min(starting_reach, max_reach) }
-  Throttle { max_reach, is_fixed, reach }
+// A fixed throttle stays at its limit, whatever happens.
+pub fn Throttle.new(limit: Reach, is_fixed: Bool) -> Throttle {
+  reach = if is_fixed { limit } else { min(starting_reach, limit) }
+  Throttle { limit, is_fixed, reach }
 }
 
 // Counts one read of RAM. A paused load gets no outcomes, so only time can start it again.
 // Returns the new reach, if it has changed.
-pub fn Throttle.count_run(edit self) -> Reach? {
+pub fn Throttle.count_read(edit self) -> Reach? {
   claim @pause_left == max(old @pause_left - 1, 0)
   claim @reach == if old @pause_left == 1 { 1 } else { old @reach }
 
@@ -143,7 +143,7 @@ fn Throttle.reach_further(edit self) {
   require @reach > 0
   proved require not @is_fixed
 
-  further = min(2 * @reach, @max_reach)
+  further = min(2 * @reach, @limit)
   if further > @reach { @to_skip = further }
   @reach = further
   @next_pause = shortest_pause
@@ -179,5 +179,5 @@ pub fn harm_stops_guessing(start: Throttle) -> Bool {
     _ = throttle.record(:harmful)
   }
 
-  throttle.pause_left > 0 or throttle.max_reach == 0
+  throttle.pause_left > 0 or throttle.limit == 0
 }

@@ -1,8 +1,8 @@
 // Joins the processor to the memory unit. An instruction takes one cycle, and a miss adds its
 // stall.
-import ./instructions { Instruction }
-import ./memory_unit { Hardware, MemoryUnit }
+import ./memory_unit { Costs, Hardware, MemoryUnit }
 import ./processor { Processor }
+import ./program { Program, Site }
 import ./trace { Trace }
 
 // The start of a run, which is left out of the counts. `runs` has an item for each instruction.
@@ -13,7 +13,8 @@ pub fn WarmUp.cycles(self) -> Int { @instructions + @stalled }
 pub type Emulator {
   pub readonly processor: Processor,
   pub readonly memory: MemoryUnit,
-  pub readonly site_of: List<Size?>,  // For each instruction, its site if it's a load or a store.
+  pub readonly sites: List<Site>,  // `memory` goes by the same numbers.
+  site_of: List<Size?>,            // For each instruction, its site if it's a load or a store.
   pub readonly warm_up: WarmUp? = none,
   stalled: Int = 0,
 }
@@ -26,23 +27,18 @@ pub type Emulator {
   claim if @warm_up is some(warm_up) { warm_up.instructions == warm_up.runs.sum() }
 
 pub fn Emulator.new(
-  code: [Instruction],
+  program: Program,
   hardware: Hardware,
   take trace: Trace,
   keeps_blame: Bool = false,
 ) -> Emulator {
-  var site_of = List<Size?>(), are_loads = List<Bool>()
-  for instruction in code {
-    if instruction.opcode.form is :memory {
-      site_of.push(are_loads.size)
-      are_loads.push(instruction.opcode.is_load())
-    } else {
-      site_of.push(none)
-    }
-  }
+  code = program.code()
+  sites = program.sites()
+  var site_of = List<Size?>.filled(code.size, none)
+  for number, site in sites { site_of[site.instruction] = number }
 
-  memory = MemoryUnit(hardware, are_loads, trace, keeps_blame)
-  Emulator { processor: Processor(code), memory, site_of }
+  memory = MemoryUnit(hardware, sites.map(site => site.is_load), trace, keeps_blame)
+  Emulator { processor: Processor(code), memory, sites, site_of }
 }
 
 pub fn Emulator.cycles(self) -> Int { @processor.steps + @stalled }
@@ -50,6 +46,11 @@ pub fn Emulator.cycles(self) -> Int { @processor.steps + @stalled }
 // How many times the instruction has finished since the warm-up.
 pub fn Emulator.runs_of(self, instruction: Int) -> Int {
   @processor.runs[instruction] - (@warm_up?.runs[instruction] else 0)
+}
+
+// What the instruction's accesses have cost since the warm-up, if it's a load or a store.
+pub fn Emulator.costs_of(self, instruction: Int) -> Costs? {
+  @memory.sites[try @site_of[instruction]].costs
 }
 
 pub fn Emulator.add_input(edit self, bytes: [u8]) { @processor.add_input(bytes) }

@@ -18,8 +18,8 @@ const usual = Hardware {
 data Finished { emulator: Emulator, output: List<u8> }
 
 fn run_to_end(source: [u8], hardware: Hardware, slice: Int = 5000) -> Finished {
-  code = assembler.assemble(source.utf8() else panic("it's ASCII")).code()
-  var emulator = Emulator(code, hardware, Trace(0)), output = List<u8>()
+  program = assembler.assemble(source.utf8() else panic("it's ASCII"))
+  var emulator = Emulator(program, hardware, Trace(0)), output = List<u8>()
   emulator.add_input("AB")
   while emulator.processor.status is :running { output.append(emulator.run(slice)) }
   emulator.finish()

@@ -49,7 +49,7 @@ fn Run.own_limits(self, loaded: Program) -> Map<Size, Reach> {
   if @reach_for.is_empty() { return Map() }
   {
     by_name = reach_limits.parse(@reach_for.map(option => option.text()))
-    reach_limits.resolve(by_name, loaded.site_names())
+    reach_limits.resolve(by_name, loaded.sites())
   } catch e {
     fail Failure.bad_input("--reach-for: '{e.name}' {e.problem}")
   }
@@ -204,7 +204,7 @@ fn run(file: cli.File, options: Run) {
   hardware = options.hardware(loaded)
   trace = Trace(options.trace, options.trace_from)
   var input = open_input(options.input)
-  var emulator = Emulator(loaded.code(), hardware, trace, keeps_blame: options.blame)
+  var emulator = Emulator(loaded, hardware, trace, keeps_blame: options.blame)
   var last_byte: u8? = none
   max_steps = options.max_steps else Int.max_value()
   while emulator.processor.status is :running and emulator.processor.steps < max_steps {

@@ -64,15 +64,15 @@ pub fn Costs.add(edit self, other: Costs) {
   @charge.add(other.charge)
 }
 
-// A load or a store in the program. Only loads guess.
-pub data Site { is_load: Bool, predictor: Predictor, costs: Costs = Costs {} }
+// What's kept for each load or store in the program. Only loads guess.
+pub data SiteState { is_load: Bool, predictor: Predictor, costs: Costs = Costs {} }
 
 pub type MemoryUnit {
   pub readonly hardware: Hardware,
   cache: Cache,
   plain_cache: Cache,  // What the cache would hold with no guessing.
   bus: Bus,
-  pub readonly sites: List<Site>,
+  pub readonly sites: List<SiteState>,
   pub readonly ledger: Ledger,
   pub readonly blame: Blame?,  // It takes time and memory, so it's only kept if it's asked for.
 }
@@ -161,7 +161,7 @@ pub fn MemoryUnit.new(
     cache: Cache(hardware.sets, hardware.ways),
     plain_cache: Cache(hardware.sets, hardware.ways),
     bus: Bus(hardware.latency, hardware.interval, hardware.queue_size),
-    sites: are_loads.map(is_load => Site { is_load, predictor: Predictor() }),
+    sites: are_loads.map(is_load => SiteState { is_load, predictor: Predictor() }),
     ledger: Ledger(throttles, trace),
     blame: if keeps_blame { Blame(are_loads.size) } else { none },
   }

@@ -31,20 +31,27 @@ pub fn Program.places(self) -> List<Text> {
   @routines.flat_map(routine => List.filled_by(routine.code.size, offset => routine.place(offset)))
 }
 
-pub data SiteName { routine: Text, place: Text, is_load: Bool }
+// A load or a store. `instruction` is its number in the whole program.
+pub data Site { instruction: Size, routine: Text, place: Text, is_load: Bool }
 
-// Names the loads and stores, in the order of their numbers as sites.
-pub fn Program.site_names(self) -> List<SiteName> {
-  var names = List<SiteName>()
+// Returns the loads and stores in order. A site's number is its position here.
+pub fn Program.sites(self) -> List<Site> {
+  var sites = List<Site>(), first = 0
   for routine in @routines {
     for offset, instruction in routine.code {
       if instruction.opcode.form is not :memory { continue }
-      is_load = instruction.opcode.is_load()
-      names.push(SiteName { routine: routine.name, place: routine.place(offset), is_load })
+      sites.push(Site {
+        instruction: first + offset,
+        routine: routine.name,
+        place: routine.place(offset),
+        is_load: instruction.opcode.is_load(),
+      })
     }
+
+    first += routine.code.size
   }
 
-  names
+  sites
 }
 
 pub fn Program.encode(self) -> List<u8> {
@@ -152,7 +159,7 @@ pub fn Program.listing(self) -> Text {
   for routine in @routines {
     listing.add("{routine.name}:\n")
     for offset, instruction in routine.code {
-      listing.add("  {instruction.source().pad_end(31)} ; {number}, {routine.name}+{offset}\n")
+      listing.add("  {instruction.source().pad_end(31)} ; {number}, {routine.place(offset)}\n")
       number += 1
     }
   }

@@ -13,6 +13,22 @@ test "a program is read back as it was written" {
   expect sample.places() == ["main+0", "main+1", "f+0"]
 }
 
+test "sites are numbered through the whole program, past routines that have none" {
+  (halt, load, store) =
+    (Instruction { opcode: :halt }, Instruction { opcode: :load }, Instruction { opcode: :store })
+  routines: List<Routine> = [
+    Routine { name: "f", code: [halt, load] },
+    Routine { name: "empty" },
+    Routine { name: "g", code: [halt] },
+    Routine { name: "h", code: [store] },
+  ]
+
+  expect Program { routines }.sites() == [
+    Site { instruction: 1, routine: "f", place: "f+1", is_load: true },
+    Site { instruction: 3, routine: "h", place: "h+0", is_load: false },
+  ]
+}
+
 test "a program that's cut inside a routine is refused" {
   bytes = sample.encode()
   for size in 5..bytes.size {

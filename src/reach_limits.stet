@@ -1,6 +1,6 @@
 // Works out which loads the `--reach-for NAME=N` options give a limit of their own.
 import ./memory_map { line_count }
-import ./program { SiteName }
+import ./program { Site }
 import ./throttle { Reach }
 
 pub data Refusal { name: Text, problem: Text }
@@ -22,12 +22,12 @@ pub fn parse(options: [Text]) -> Map<Text, Reach> {
 
 fn parse_limit(number: Str?) -> Reach? { Reach.of(try (try number).to_int()) }
 
-spec fn is_load_named(site: SiteName, name: Text) -> Bool {
+spec fn is_load_named(site: Site, name: Text) -> Bool {
   site.is_load and (site.place == name or site.routine == name)
 }
 
 // Turns limits by name into limits by site.
-pub fn resolve(by_name: Map<Text, Reach>, sites: [SiteName]) -> Map<Size, Reach> {
+pub fn resolve(by_name: Map<Text, Reach>, sites: [Site]) -> Map<Size, Reach> {
   // A load's own name wins over its routine's, and no other site gets a limit.
   claim if succeeds {
     every number, site in sites {

@@ -17,7 +17,7 @@ const source = """
 
 fn limits(options: Str) -> List<(Size, Reach)> {
   by_name = parse(options.words().map(word => "{word}"))
-  resolve(by_name, assembler.assemble(source).site_names()).map((site, limit) => (site, limit))
+  resolve(by_name, assembler.assemble(source).sites()).map((site, limit) => (site, limit))
 }
 
 test limits {

@@ -4,17 +4,17 @@ import ./blame { Blame, Charge }
 import ./emulator { Emulator, WarmUp }
 import ./memory_map { line_size }
 import ./memory_unit { Costs }
-import ./program { Program }
+import ./program { Program, Site }
 
 pub fn report(program: Program, run: Emulator) -> Text {
   var sections: List<Text> = [
     routine_table(program, run),
-    guess_table(program, run),
+    guess_table(run),
     cost_table(program, run),
   ]
   if run.warm_up is some(warm_up) { sections.insert(0, warm_up_line(warm_up)) }
-  if run.memory.blame is some(blame) { sections.push(blame_table(program, blame)) }
-  if not run.memory.ledger.trace.events.is_empty() { sections.push(trace_table(program, run)) }
+  if run.memory.blame is some(blame) { sections.push(blame_table(run.sites, blame)) }
+  if not run.memory.ledger.trace.events.is_empty() { sections.push(trace_table(run)) }
   sections.join("\n")
 }
 
@@ -31,8 +31,7 @@ fn timing(run: Emulator, first: Int, count: Int) -> Timing {
   var total = Timing {}
   for instruction in first..first + count {
     total.instructions += run.runs_of(instruction)
-    site = run.site_of[instruction] else continue
-    total.costs.add(run.memory.sites[site].costs)
+    if run.costs_of(instruction) is some(costs) { total.costs.add(costs) }
   }
 
   total
@@ -71,15 +70,13 @@ fn routine_table(program: Program, run: Emulator) -> Text {
   section("Cycles in each routine", rows, text_columns: [0])
 }
 
-fn guess_table(program: Program, run: Emulator) -> Text {
+fn guess_table(run: Emulator) -> Text {
   headings = [
     "load", "issued", "timely", "late", "unused", "harmful", "dropped", "reach", "back-offs",
     "pattern",
   ]
   var rows: List<List<Text>> = [texts(headings)]
-  for instruction, place in program.places() {
-    number = run.site_of[instruction] else continue
-    site = run.memory.sites[number]
+  for number, site in run.sites {
     if not site.is_load { continue }
 
     tally = run.memory.ledger.tallies[number]
@@ -95,7 +92,8 @@ fn guess_table(program: Program, run: Emulator) -> Text {
       throttle.reach,
       throttle.back_offs,
     ]
-    rows.push(texts([place]) + numbers(counts) + [pattern_text(site.predictor.pattern())])
+    pattern = run.memory.sites[number].predictor.pattern()
+    rows.push(texts([site.place]) + numbers(counts) + [pattern_text(pattern)])
   }
 
   section("Guesses made by each load", rows, text_columns: [0, 9])
@@ -110,25 +108,23 @@ fn cost_table(program: Program, run: Emulator) -> Text {
   headings = ["access", "instruction", "runs", "misses", "no guesses", "saved", "crowding", "bus"]
   code = program.code()
   var rows: List<List<Text>> = [texts(headings)]
-  for instruction, place in program.places() {
-    site = run.site_of[instruction] else continue
-    costs = run.memory.sites[site].costs
-    counts = [run.runs_of(instruction), costs.misses, costs.plain_misses]
-    names = texts([place, code[instruction].source()])
+  for number, site in run.sites {
+    costs = run.memory.sites[number].costs
+    counts = [run.runs_of(site.instruction), costs.misses, costs.plain_misses]
+    names = texts([site.place, code[site.instruction].source()])
     rows.push(names + numbers(counts) + charge_cells(costs.charge))
   }
 
   section("Misses, and cycles saved or lost, at each load and store", rows, text_columns: [0, 1])
 }
 
-fn blame_table(program: Program, blame: Blame) -> Text {
-  names = program.site_names()
+fn blame_table(sites: [Site], blame: Blame) -> Text {
   var rows: List<List<Text>> = [texts(["load", "access", "saved", "crowding", "bus", "net"])]
   for account in blame.accounts() {
-    load = names[account.load].place
+    load = sites[account.load].place
     rows.push(blame_row(load, "(all)", account.total))
     for (access, charge) in account.by_access {
-      rows.push(blame_row(load, names[access].place, charge))
+      rows.push(blame_row(load, sites[access].place, charge))
     }
   }
 
@@ -140,12 +136,11 @@ fn blame_row(load: Str, access: Str, charge: Charge) -> List<Text> {
   texts([load, access]) + charge_cells(charge) + [net]
 }
 
-fn trace_table(program: Program, run: Emulator) -> Text {
-  names = program.site_names()
+fn trace_table(run: Emulator) -> Text {
   var rows: List<List<Text>> = [texts(["cycle", "line", "access", "event"])]
   for event in run.memory.ledger.trace.events {
     address = "0x{(event.line * line_size).hex(6)}"
-    place = if event.site is some(site) { names[site].place[..] } else { "" }
+    place = if event.site is some(site) { run.sites[site].place[..] } else { "" }
     rows.push(numbers([event.cycle]) + texts([address, place, event.happening.description()]))
   }
 

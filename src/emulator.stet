@@ -93,12 +93,19 @@ pub fn Emulator.end_warm_up(edit self) {
   @warm_up = WarmUp { instructions: @processor.steps, stalled: @stalled, runs: @processor.runs }
 }
 
+// Gives each guess that's left its outcome. If no instruction has finished since the warm-up, those
+// aren't counted either.
 pub fn Emulator.finish(edit self) {
-  claim identical(@processor, old @processor)
-  claim @memory.hardware == old @memory.hardware and @warm_up == old @warm_up
+  claim identical(@processor, old @processor) and @memory.hardware == old @memory.hardware
   claim every site: Int { @memory.ledger.open_guesses(site) == 0 }
+  claim if old @warm_up?.instructions == @processor.steps {
+    @is_all_warm_up()
+  } else {
+    @warm_up == old @warm_up
+  }
 
   @memory.finish(@cycles())
+  if @warm_up?.instructions == @processor.steps { @end_warm_up() }
 }
 
 // For the claims above: the processor's next state and its output, with no memory unit.

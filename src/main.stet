@@ -68,7 +68,7 @@ fn Run.hardware(self, loaded: Program) -> Hardware {
   }
 }
 
-spec fn Run.describe(self, hardware: Hardware) -> Bool {
+spec fn Run.matches(self, hardware: Hardware) -> Bool {
   hardware.sets == @sets
     and hardware.ways == @ways
     and hardware.latency == @latency
@@ -140,32 +140,70 @@ fn open_input(file: cli.FileOrDash?) -> io.Reader? {
   }
 }
 
+// The emulated program's input and output.
+type Streams { input: io.Reader?, last_byte: u8? = none }
+
 // Waits for the input's next piece, however small, or for its end.
-fn supply_input(edit emulator: Emulator, edit input: io.Reader?) {
+fn Streams.supply_input(edit self, edit emulator: Emulator) {
   proved require emulator.processor.status is :needs_input
 
-  edit reader = input else return emulator.end_input()
+  edit reader = @input else return emulator.end_input()
   next = reader.next() catch e { fail Failure.bad_input(e.unquoted()) }
   if next is some(bytes) { emulator.add_input(bytes) } else { emulator.end_input() }
+}
+
+fn Streams.print_output(edit self, output: [u8]) {
+  @last_byte = output.last() else return
+  print(output)
+}
+
+// A blank line parts the program's output, if it had any, from the report.
+fn Streams.gap_before_report(self) -> Str {
+  match @last_byte {
+    none => ""
+    some('\n') => "\n"
+    some(_) => "\n\n"
+  }
 }
 
 // Output is printed after each slice, so a long run shows progress and takes no more memory.
 const steps_per_slice = 16_384
 
-// A slice is cut short where the program needs input, and where the warm-up ends.
-fn run_slice(edit emulator: Emulator, steps: Int, warm_up: Count) -> List<u8> {
-  spec start = old emulator.processor.steps
-  claim start <= emulator.processor.steps <= start + max(steps, 0)
+// Runs until the program has taken `end` steps since its start, or has halted or faulted.
+fn run_until(edit emulator: Emulator, edit streams: Streams, end: Int) {
+  proved require emulator.processor.status is not :needs_input and emulator.processor.steps <= end
+
+  claim if succeeds {
+    old emulator.processor.steps <= emulator.processor.steps <= end
+      and emulator.processor.status is not :needs_input
+      and if emulator.processor.status is :running { emulator.processor.steps == end }
+  }
+
+  claim if old emulator.processor.status is not :running {
+    emulator.processor.steps == old emulator.processor.steps
+  }
+
   claim emulator.memory.hardware == old emulator.memory.hardware
-  claim if warm_up <= start { emulator.warm_up == old emulator.warm_up }
-  claim if start < warm_up <= emulator.processor.steps { emulator.warm_up?.instructions == warm_up }
+  claim emulator.warm_up == old emulator.warm_up
 
-  left = warm_up - emulator.processor.steps
-  if not 0 < left <= steps { return emulator.run(steps) }
+  while emulator.processor.status is :running and emulator.processor.steps < end {
+    streams.print_output(emulator.run(min(steps_per_slice, end - emulator.processor.steps)))
+    if emulator.processor.status is :needs_input { streams.supply_input(edit emulator) }
+  }
+}
 
-  output = emulator.run(left)
-  if emulator.processor.steps == warm_up { emulator.end_warm_up() }
-  output
+// The warm-up ends at its last step, or sooner if the run does.
+fn emulate(edit emulator: Emulator, edit streams: Streams, options: Run) {
+  proved require emulator.processor.status is :running and emulator.processor.steps == 0
+
+  max_steps = options.max_steps else Int.max_value()
+  if options.warm_up > 0 {
+    run_until(edit emulator, edit streams, min(options.warm_up, max_steps))
+    emulator.end_warm_up()
+  }
+
+  run_until(edit emulator, edit streams, max_steps)
+  emulator.finish()
 }
 
 fn run(file: cli.File, options: Run) {
@@ -179,7 +217,7 @@ fn run(file: cli.File, options: Run) {
   }
 
   // It ran on the hardware that the options ask for, and every guess in it has its outcome.
-  claim before report.report(_, reported) { options.describe(reported.memory.hardware) }
+  claim before report.report(_, reported) { options.matches(reported.memory.hardware) }
   claim before report.report(_, reported) {
     options.reach_for.is_empty()
       or any reach_limits.resolve returned limits { reported.memory.hardware.own_limits == limits }
@@ -203,44 +241,11 @@ fn run(file: cli.File, options: Run) {
   loaded = read_program(file)
   hardware = options.hardware(loaded)
   trace = Trace(options.trace, options.trace_from)
-  var input = open_input(options.input)
+  var streams = Streams { input: open_input(options.input) }
   var emulator = Emulator(loaded, hardware, trace, keeps_blame: options.blame)
-  var last_byte: u8? = none
-  max_steps = options.max_steps else Int.max_value()
-  while emulator.processor.status is :running and emulator.processor.steps < max_steps {
-    invariant 0 <= emulator.processor.steps <= max_steps
-    invariant emulator.processor.status is not :needs_input
-    invariant options.describe(emulator.memory.hardware)
-    invariant if options.warm_up == 0 { emulator.warm_up is none }
-    invariant if 0 < options.warm_up <= emulator.processor.steps {
-      emulator.warm_up?.instructions == options.warm_up
-    }
-
-    steps = min(steps_per_slice, max_steps - emulator.processor.steps)
-    output = run_slice(edit emulator, steps, options.warm_up)
-    if output.last() is some(byte) {
-      last_byte = byte
-      print(output)
-    }
-
-    if emulator.processor.status is :needs_input { supply_input(edit emulator, edit input) }
-  }
-
-  emulator.finish()
-
-  // If the run ended within the warm-up, then so did the guesses that were left.
-  if options.warm_up > 0 and emulator.processor.steps <= options.warm_up { emulator.end_warm_up() }
-  print(gap_after(last_byte) + report.report(loaded, emulator))
+  emulate(edit emulator, edit streams, options)
+  print(streams.gap_before_report() + report.report(loaded, emulator))
   check_halted(loaded, emulator.processor)
-}
-
-// A blank line parts the program's output, if it had any, from the report.
-fn gap_after(last_byte: u8?) -> Str {
-  match last_byte {
-    none => ""
-    some('\n') => "\n"
-    some(_) => "\n\n"
-  }
 }
 
 fn check_halted(loaded: Program, processor: Processor) {

@@ -7,7 +7,7 @@ pub data Charge {
   bus: Int = 0,       // A plain miss was longer, since a guess had just taken the bus.
 }
 
-pub fn Charge.of(stall: Int, plain_stall: Int) -> Charge {
+pub inline fn Charge.of(stall: Int, plain_stall: Int) -> Charge {
   if plain_stall == 0 {
     Charge { crowding: stall }
   } else if stall <= plain_stall {
@@ -17,7 +17,7 @@ pub fn Charge.of(stall: Int, plain_stall: Int) -> Charge {
   }
 }
 
-pub fn Charge.add(edit self, other: Charge) {
+pub inline fn Charge.add(edit self, other: Charge) {
   @saved += other.saved
   @crowding += other.crowding
   @bus += other.bus

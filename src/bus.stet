@@ -101,6 +101,7 @@ pub fn Bus.new(latency: Cycles, interval: Cycles, queue_size: Size) -> Bus {
 }
 
 pub fn Bus.has_waiting(self) -> Bool { @waiting_real is not none or not @queue.is_empty() }
+pub fn Bus.is_busy(self) -> Bool { @has_waiting() or not @on_its_way.is_empty() }
 
 // The load whose guess a miss of this line would wait for: the one that's bringing the line, or
 // else the one that started last.

@@ -81,7 +81,8 @@ pub inline fn Cache.touch(edit self, line: Line) -> Lookup {
   @slots[at].used_at = @uses
   if @slots[at].guess is :no_guess { return :hit }
 
-  open = @take_guess(at)
+  open = @slots[at].open_guess()
+  @slots[at].guess = :no_guess
   if open is some(guess) { :first_use(guess) } else { :hit }
 }
 
@@ -144,7 +145,8 @@ pub fn Cache.take_all_guesses(edit self) -> List<IssuedGuess> {
         == (old self).open_guesses(site)
     }
 
-    if @take_guess(at) is some(guess) { taken.push(guess) }
+    taken.push(@slots[at].open_guess() else continue)
+    @slots[at].guess = :no_guess
   }
 
   taken
@@ -154,11 +156,4 @@ pub fn Cache.end_warm_up(edit self) {
   for edit slot in @slots {
     if edit slot.guess is :open(origin) { origin.is_from_warm_up = true }
   }
-}
-
-// Leaves the slot with no guess, and returns the one that it had, if that was open.
-inline fn Cache.take_guess(edit self, at: Size) -> IssuedGuess? {
-  open = @slots[at].open_guess()
-  @slots[at].guess = :no_guess
-  open
 }

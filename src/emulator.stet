@@ -26,6 +26,11 @@ pub type Emulator {
   // Likewise, every step is counted in the warm-up or after it.
   claim if @warm_up is some(warm_up) { warm_up.instructions == warm_up.runs.sum() }
 
+  // Nothing is counted until an instruction finishes after the warm-up, even if the run ends.
+  claim if @warm_up is some(warm_up) {
+    warm_up.instructions < @processor.steps or @is_all_warm_up()
+  }
+
 pub fn Emulator.new(
   program: Program,
   hardware: Hardware,
@@ -93,19 +98,12 @@ pub fn Emulator.end_warm_up(edit self) {
   @warm_up = WarmUp { instructions: @processor.steps, stalled: @stalled, runs: @processor.runs }
 }
 
-// Gives each guess that's left its outcome. If no instruction has finished since the warm-up, those
-// aren't counted either.
 pub fn Emulator.finish(edit self) {
-  claim identical(@processor, old @processor) and @memory.hardware == old @memory.hardware
+  claim identical(@processor, old @processor)
+  claim @memory.hardware == old @memory.hardware and @warm_up == old @warm_up
   claim every site: Int { @memory.ledger.open_guesses(site) == 0 }
-  claim if old @warm_up?.instructions == @processor.steps {
-    @is_all_warm_up()
-  } else {
-    @warm_up == old @warm_up
-  }
 
-  @memory.finish(@cycles())
-  if @warm_up?.instructions == @processor.steps { @end_warm_up() }
+  @memory.finish(@cycles(), is_all_warm_up: @warm_up?.instructions == @processor.steps)
 }
 
 // For the claims above: the processor's next state and its output, with no memory unit.

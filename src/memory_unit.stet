@@ -43,7 +43,7 @@ spec fn Costs.plain_stalled(self) -> Int {
 }
 
 // The costs of one access.
-fn Costs.of(stall: Int, plain_stall: Int) -> Costs {
+inline fn Costs.of(stall: Int, plain_stall: Int) -> Costs {
   claim result.plain_stalled() == plain_stall and result.stalled == stall
 
   Costs {
@@ -54,7 +54,7 @@ fn Costs.of(stall: Int, plain_stall: Int) -> Costs {
   }
 }
 
-pub fn Costs.add(edit self, other: Costs) {
+pub inline fn Costs.add(edit self, other: Costs) {
   claim @plain_stalled() == (old self).plain_stalled() + other.plain_stalled()
   claim @stalled == old @stalled + other.stalled
 
@@ -249,13 +249,15 @@ pub fn MemoryUnit.end_warm_up(edit self, now: Int) {
   if @blame is not none { @blame = Blame(@sites.size) }
 }
 
-// Ends the run at cycle `now`. Nothing will ask for the guesses that are left.
-pub fn MemoryUnit.finish(edit self, now: Int) {
+// Ends the run at cycle `now`. Nothing will ask for the guesses that are left. They aren't counted
+// if the whole run was its warm-up.
+pub fn MemoryUnit.finish(edit self, now: Int, is_all_warm_up: Bool = false) {
   proved require @is_ready(now)
 
   // Each load's outcomes add up to the guesses that it issued.
   claim every site: Int { @ledger.open_guesses(site) == 0 }
   claim @is_ready(now)
+  claim if is_all_warm_up and (old self).has_no_counts() { @has_no_counts() }
 
   @catch_up(now)
   for guess in @bus.take_waiting_guesses() {
@@ -277,6 +279,8 @@ pub fn MemoryUnit.finish(edit self, now: Int) {
 
     @ledger.write_off(guess)
   }
+
+  if is_all_warm_up { @ledger.end_warm_up() }
 }
 
 // With no guesses the bus is always free by the next miss, since the interval is within the
@@ -356,19 +360,19 @@ fn MemoryUnit.guess_ahead(edit self, site: Size, address: RamAddress, now: Int) 
 }
 
 // Brings the bus and the trace up to cycle `now`.
-fn MemoryUnit.catch_up(edit self, now: Int) {
+inline fn MemoryUnit.catch_up(edit self, now: Int) {
   proved require @is_ready(now)
 
   claim @is_ready(now) and @hardware == old @hardware
   claim every transfer in @bus.on_its_way { transfer.arrives_at > now }
 
-  @run_bus(now, last_arrival: now)
+  if @bus.is_busy() { @run_bus(now, last_arrival: now) }  // Most hits are spared the call.
   @ledger.trace.move_to(now)
 }
 
 // Runs the bus up to cycle `now`, and lands the lines that are due by cycle `last_arrival`. It
 // starts nothing in cycle `now`, in case a real request comes.
-inline fn MemoryUnit.run_bus(edit self, now: Int, last_arrival: Int) {
+fn MemoryUnit.run_bus(edit self, now: Int, last_arrival: Int) {
   proved require @is_ready(now) and now - 1 <= last_arrival <= now
 
   claim @is_ready(now) and @hardware == old @hardware

@@ -80,6 +80,7 @@ pub fn Processor.run(edit self, max_steps: Int) -> Activity {
   claim old @steps <= @steps <= old @steps + max(max_steps, 0)
   claim if @status is :running { @steps == old @steps + max(max_steps, 0) }
   claim if old @status is not :running { @steps == old @steps }
+  claim if @steps == old @steps { @runs == old @runs }
   claim are_in_order(result.accesses, old @steps, @steps)
 
   var activity = Activity {}, remaining = max_steps

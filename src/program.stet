@@ -159,7 +159,10 @@ pub fn Program.listing(self) -> Text {
   for routine in @routines {
     listing.add("{routine.name}:\n")
     for offset, instruction in routine.code {
-      listing.add("  {instruction.source().pad_end(31)} ; {number}, {routine.place(offset)}\n")
+      source = instruction.source()
+      listing.add("  {source}")
+      for _ in source.size..31 { listing.push(' ') }  // This is quicker than `pad_end`.
+      listing.add(" ; {number}, {routine.place(offset)}\n")
       number += 1
     }
   }

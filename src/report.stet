@@ -47,7 +47,7 @@ fn Timing.row(self, name: Str) -> List<Text> {
 }
 
 fn charge_cells(charge: Charge) -> List<Text> {
-  numbers([charge.saved, charge.crowding, charge.bus])
+  [charge.saved.with_commas(), charge.crowding.with_commas(), charge.bus.with_commas()]
 }
 
 fn change(before: Int, after: Int) -> Text {
@@ -111,7 +111,7 @@ fn cost_table(program: Program, run: Emulator) -> Text {
   for number, site in run.sites {
     costs = run.memory.sites[number].costs
     counts = [run.runs_of(site.instruction), costs.misses, costs.plain_misses]
-    names = texts([site.place, code[site.instruction].source()])
+    names: List<Text> = [site.place, code[site.instruction].source()]
     rows.push(names + numbers(counts) + charge_cells(costs.charge))
   }
 

@@ -200,6 +200,11 @@ pub fn Bus.start_next(edit self) -> Transfer {
 pub fn Bus.take_arrival(edit self) -> Transfer {
   require not @on_its_way.is_empty()
 
+  claim every site: Int {
+    (old self).open_guesses(site)
+      == @open_guesses(site) + Int(result.origin is some(origin) and origin.counts_for(site))
+  }
+
   @on_its_way.remove(0)
 }
 
@@ -210,6 +215,9 @@ pub fn Bus.end_warm_up(edit self) {
 }
 
 pub fn Bus.take_waiting_guesses(edit self) -> List<Guess> {
+  claim @queue.is_empty() and @waiting_real == old @waiting_real
+  claim @on_its_way == old @on_its_way and @free_at == old @free_at
+
   var taken = List<Guess>()
   while not @queue.is_empty() { taken.push(@queue.take_oldest()) }
   taken

@@ -71,7 +71,13 @@ pub fn Ledger.settle_used(edit self, guess: IssuedGuess, outcome: Outcome, is_pl
 }
 
 // Settles a guess that's left when the run ends. That isn't its load's fault, so the reach stays.
-pub fn Ledger.write_off(edit self, guess: IssuedGuess) { @count(guess, :unused) }
+pub fn Ledger.write_off(edit self, guess: IssuedGuess) {
+  claim every site: Int {
+    @open_guesses(site) == (old self).open_guesses(site) - Int(guess.origin.counts_for(site))
+  }
+
+  @count(guess, :unused)
+}
 
 pub fn Ledger.end_warm_up(edit self) {
   @tallies = List.filled(@tallies.size, Tally {})

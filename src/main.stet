@@ -187,6 +187,8 @@ fn run_until(edit emulator: Emulator, edit streams: Streams, end: Int) {
   claim emulator.warm_up == old emulator.warm_up
 
   while emulator.processor.status is :running and emulator.processor.steps < end {
+    invariant emulator.processor.status is not :needs_input
+
     streams.print_output(emulator.run(min(steps_per_slice, end - emulator.processor.steps)))
     if emulator.processor.status is :needs_input { streams.supply_input(edit emulator) }
   }

@@ -217,7 +217,18 @@ pub fn MemoryUnit.access(edit self, site: Size, address: RamAddress, now: Int) -
 
   stall = if is_hit { 0 } else { @wait_for(line) - now }
   costs = Costs.of(stall, plain_stall)
+  prove stall != plain_stall or costs.charge == Charge {}
+  spec before = @sites
+  prove if @blame is some(blame) {
+    every at, each in @sites {
+      blame.saved_at(at) == each.costs.charge.saved
+        and blame.crowding_at(at) == each.costs.charge.crowding
+        and blame.bus_at(at) == each.costs.charge.bus
+    }
+  }
+
   @sites[site].costs.add(costs)
+  prove every at in 0..@sites.size { at == site or @sites[at].costs == before[at].costs }
   if stall != plain_stall and edit @blame is some(blame) {
     load = suspect else panic("only a guess can change a stall")
     blame.charge(load, site, costs.charge)
@@ -259,6 +270,17 @@ pub fn MemoryUnit.finish(edit self, now: Int, is_all_warm_up: Bool = false) {
   claim @is_ready(now)
   claim if is_all_warm_up and (old self).has_no_counts() { @has_no_counts() }
 
+  @write_off_guesses(now)
+  if is_all_warm_up { @ledger.end_warm_up() }
+}
+
+fn MemoryUnit.write_off_guesses(edit self, now: Int) {
+  proved require @is_ready(now)
+
+  claim every site: Int { @ledger.open_guesses(site) == 0 }
+  claim @is_ready(now) and @hardware == old @hardware
+  claim identical(@sites, old @sites) and identical(@blame, old @blame)
+
   @catch_up(now)
   for guess in @bus.take_waiting_guesses() {
     // A guess that's still waiting was never issued, so it needs no outcome.
@@ -268,10 +290,15 @@ pub fn MemoryUnit.finish(edit self, now: Int, is_all_warm_up: Bool = false) {
   }
 
   while not @bus.on_its_way.is_empty() {
+    invariant @is_balanced() and @is_ready(now)
+
     if @bus.take_arrival().guess() is some(guess) { @ledger.write_off(guess) }
   }
 
+  prove every site: Int { @bus.open_guesses(site) == 0 }
+  prove @is_ready(now)
   unused = @cache.take_all_guesses()
+  prove @is_ready(now)
   for at, guess in unused {
     invariant every site: Int {
       @ledger.open_guesses(site) == unused[at..].count(left => left.origin.counts_for(site))
@@ -279,8 +306,6 @@ pub fn MemoryUnit.finish(edit self, now: Int, is_all_warm_up: Bool = false) {
 
     @ledger.write_off(guess)
   }
-
-  if is_all_warm_up { @ledger.end_warm_up() }
 }
 
 // With no guesses the bus is always free by the next miss, since the interval is within the

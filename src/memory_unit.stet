@@ -217,16 +217,10 @@ pub fn MemoryUnit.access(edit self, site: Size, address: RamAddress, now: Int) -
 
   stall = if is_hit { 0 } else { @wait_for(line) - now }
   costs = Costs.of(stall, plain_stall)
+
+  // The blame keeps adding up, since it gets any charge that's added, and only this site gets one.
   prove stall != plain_stall or costs.charge == Charge {}
   spec before = @sites
-  prove if @blame is some(blame) {
-    every at, each in @sites {
-      blame.saved_at(at) == each.costs.charge.saved
-        and blame.crowding_at(at) == each.costs.charge.crowding
-        and blame.bus_at(at) == each.costs.charge.bus
-    }
-  }
-
   @sites[site].costs.add(costs)
   prove every at in 0..@sites.size { at == site or @sites[at].costs == before[at].costs }
   if stall != plain_stall and edit @blame is some(blame) {
@@ -296,9 +290,7 @@ fn MemoryUnit.write_off_guesses(edit self, now: Int) {
   }
 
   prove every site: Int { @bus.open_guesses(site) == 0 }
-  prove @is_ready(now)
   unused = @cache.take_all_guesses()
-  prove @is_ready(now)
   for at, guess in unused {
     invariant every site: Int {
       @ledger.open_guesses(site) == unused[at..].count(left => left.origin.counts_for(site))

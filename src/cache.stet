@@ -49,7 +49,9 @@ pub spec fn Cache.has_no_guesses(self) -> Bool {
 }
 
 pub spec fn Cache.has_no_guess_by(self, site: Size) -> Bool {
-  every slot in @slots { slot.guess.guesser() != site }
+  every slot in @slots {
+    slot.guess != :harmful(site) and if slot.guess is :open(origin) { origin.site != site }
+  }
 }
 
 pub fn Cache.new(sets: SetCount, ways: WayCount) -> Cache {
@@ -104,6 +106,11 @@ pub fn Cache.fill(edit self, line: Line, origin: Origin?) -> IssuedGuess? {
 // Returns the open guess that has sat unused for longest in this line's set, which is now harmful.
 // Its own line stays.
 pub fn Cache.take_oldest_guess(edit self, line: Line) -> IssuedGuess? {
+  claim every site: Int {
+    (old self).open_guesses(site)
+      == @open_guesses(site) + Int(result is some(guess) and guess.origin.counts_for(site))
+  }
+
   at = try @find_oldest(line, slot => slot.guess is :open(_))
   harmful = try @slots[at].open_guess()
   @slots[at].guess = :harmful(harmful.origin.site)

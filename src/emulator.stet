@@ -37,6 +37,8 @@ pub fn Emulator.new(
   take trace: Trace,
   keeps_blame: Bool = false,
 ) -> Emulator {
+  claim result.processor.status is :running and result.processor.steps == 0
+
   code = program.code()
   sites = program.sites()
   var site_of = List<Size?>.filled(code.size, none)

@@ -147,6 +147,8 @@ type Streams { input: io.Reader?, last_byte: u8? = none }
 fn Streams.supply_input(edit self, edit emulator: Emulator) {
   proved require emulator.processor.status is :needs_input
 
+  claim if succeeds { emulator.processor.status is :running }
+
   edit reader = @input else return emulator.end_input()
   next = reader.next() catch e { fail Failure.bad_input(e.unquoted()) }
   if next is some(bytes) { emulator.add_input(bytes) } else { emulator.end_input() }
